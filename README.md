@@ -1,0 +1,3 @@
+# framex
+
+Recovers a probe's instrument packets from damaged recordings of its frames. SPEC.md has the brief.

@@ -1,0 +1,99 @@
+// CCSDS AOS transfer frames, each behind the marker that a receiver finds it by.
+//
+//   4 bytes  the marker, which doesn't count toward the frame's size
+//   2 bits   version, which is 1
+//   8 bits   the spacecraft
+//   6 bits   the channel, or all ones for an idle frame
+//   24 bits  the channel's counter
+//   8 bits   signaling, which is written as 0 and ignored
+//   5 bits   spare
+//   11 bits  the pointer
+//   the rest the next piece of the channel's packets
+//   2 bytes  the CRC-16 of all but the marker
+import crc
+
+pub const marker: [u8] = [0x1a, 0xcf, 0xfc, 0x1d]
+pub const idle_channel = 63
+pub const counter_count = 1 << 24
+const version = 1
+const header_size = 8
+const checksum_size = 2
+const no_start_code = 0x7ff
+const idle_code = 0x7fe
+const ccitt = crc.HighCrc.of(0x1021, 16)
+
+pub type Channel = Int where 0 <= it <= idle_channel
+pub type Counter = Int where 0 <= it < counter_count
+pub type Spacecraft = Int where 0 <= it <= 255, "has to be from 0 to 255"
+
+// The smallest has one byte of data, and the largest is the most that the standard allows.
+pub type FrameSize = Int where 11 <= it <= 2048, "has to be from 11 to 2048"
+
+// What the probe and the ground have agreed on.
+pub data Link { spacecraft: Spacecraft, frame_size: FrameSize }
+
+pub fn Link.data_size(self) -> Size { @frame_size - header_size - checksum_size }
+
+// The bytes that a frame takes in a recording.
+pub fn Link.recorded_size(self) -> Size { marker.size + @frame_size }
+
+pub type Pointer =
+  | first_packet(Size)  // The offset in the data of the first packet that begins there.
+  | no_start            // All of the data continues an earlier packet.
+  | idle                // The data is fill, and no part of any packet.
+
+pub data Frame { channel: Channel, counter: Counter, pointer: Pointer, data: [u8] }
+  where if pointer is :first_packet(offset) { offset < data.size } else { true }
+
+// Returns the counter of the frame that's `steps` later, or earlier if that's negative.
+pub fn counter_after(counter: Counter, steps: Int) -> Counter {
+  require -counter_count <= steps <= counter_count
+
+  (counter + steps).floor_mod(counter_count)
+}
+
+fn checksum(bytes: [u8]) -> u16 { u16.wrap(ccitt.update_raw(0xffff, bytes)) }
+
+// Appends the marker and the frame.
+pub fn Link.write(self, frame: Frame, edit recording: List<u8>) {
+  require frame.data.size == @data_size()
+
+  recording.extend(marker)
+  start = recording.size
+  recording.put_be16(u16(version << 14 | @spacecraft << 6 | frame.channel))
+  recording.put_be32(u32(frame.counter << 8))
+  recording.put_be16(match frame.pointer {
+    :first_packet(offset) => u16(offset)
+    :no_start => no_start_code
+    :idle => idle_code
+  })
+
+  recording.extend(frame.data)
+  recording.put_be16(checksum(recording[start..]))
+}
+
+// Returns the frame whose marker is at the start of `bytes`, if it's a good one: whole, from this
+// spacecraft, and with the right checksum and a pointer that's possible.
+pub fn Link.read(self, bytes: [u8]) -> Frame? {
+  if not bytes.starts_with(marker) { return none }
+  frame = try bytes.slice(marker.size, @recorded_size())
+  identifier = Int(frame.load_be16(0))
+  if identifier >> 14 != version or (identifier >> 6) & 0xff != @spacecraft { return none }
+
+  data_end = @frame_size - checksum_size
+  if checksum(frame[..data_end]) != frame.load_be16(data_end) { return none }
+
+  pointer: Pointer = match Int(frame.load_be16(6) & 0x7ff) {
+    frames.no_start_code => :no_start
+    frames.idle_code => :idle
+    offset if offset < @data_size() => :first_packet(offset)
+    else => return none
+  }
+
+  Frame {
+    channel: identifier & 0x3f,
+    counter: Int(frame.load_be32(2) >> 8),
+    pointer,
+    data: frame[header_size..data_end],
+  }
+}

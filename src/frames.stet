@@ -15,6 +15,10 @@ import crc
 pub const marker: [u8] = [0x1a, 0xcf, 0xfc, 0x1d]
 pub const idle_channel = 63
 pub const counter_count = 1 << 24
+
+// The counter wraps, so it only tells the order of frames that lie within half of its range.
+pub const max_span = counter_count / 2
+
 const version = 1
 const header_size = 8
 const checksum_size = 2

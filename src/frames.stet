@@ -28,10 +28,10 @@ const ccitt = crc.HighCrc.of(0x1021, 16)
 
 pub type Channel = Int where 0 <= it <= idle_channel
 pub type Counter = Int where 0 <= it < counter_count
-pub type Spacecraft = Int where 0 <= it <= 255, "has to be from 0 to 255"
+pub type Spacecraft = Int where 0 <= it <= 255
 
 // The smallest has one byte of data, and the largest is the most that the standard allows.
-pub type FrameSize = Int where 11 <= it <= 2048, "has to be from 11 to 2048"
+pub type FrameSize = Int where 11 <= it <= 2048
 
 // What the probe and the ground have agreed on.
 pub data Link { spacecraft: Spacecraft, frame_size: FrameSize }

@@ -2,10 +2,12 @@
 import ./frames { Counter, Frame, Link, Pointer }
 import ./packets
 
-pub type DataChannel = Int where 0 <= it < frames.idle_channel, "has to be from 0 to 62"
+pub type DataChannel = Int where 0 <= it < frames.idle_channel
 
 // One channel's packets, end to end.
-pub type Stream { bytes: List<u8> = [], starts: List<Size> = [] }
+pub type Stream { bytes: List<u8>, starts: List<Size> }
+
+pub fn Stream.new() -> Stream { Stream { bytes: [], starts: [] } }
 
 // Adds the packets that a file holds, or fails and adds none.
 pub fn Stream.add_file(edit self, file: [u8]) {

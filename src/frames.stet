@@ -56,6 +56,9 @@ pub fn counter_after(counter: Counter, steps: Int) -> Counter {
   (counter + steps).floor_mod(counter_count)
 }
 
+// Returns how many steps forward lead from one counter to another.
+pub fn steps_between(from: Counter, to: Counter) -> Size { (to - from).floor_mod(counter_count) }
+
 fn checksum(bytes: [u8]) -> u16 { u16.wrap(ccitt.update_raw(0xffff, bytes)) }
 
 // Appends the marker and the frame.

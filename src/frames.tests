@@ -63,3 +63,9 @@ test counter_after {
   0xff_ffff, 1 => 0
   0, -1        => 0xff_ffff
 }
+
+test steps_between {
+  5, 5         => 0
+  5, 8         => 3
+  0xff_fffe, 1 => 3
+}

@@ -18,9 +18,9 @@ pub type Run {
 }
 
 // Returns an empty run, which will begin with this frame.
-pub fn Run.new(first: Counter) -> Run { Run { bytes: [], footholds: [], next_counter: first } }
+fn Run.new(first: Counter) -> Run { Run { bytes: [], footholds: [], next_counter: first } }
 
-pub fn Run.add(edit self, frame: Frame) {
+fn Run.add(edit self, frame: Frame) {
   proved require frame.counter == @next_counter
 
   @next_counter = frames.counter_after(frame.counter, 1)
@@ -33,6 +33,20 @@ pub fn Run.add(edit self, frame: Frame) {
     :no_start => @bytes.extend(frame.data)
     :idle => {}  // It may come in the middle of a packet, which then carries on.
   }
+}
+
+// Divides a channel's frames, which are in sending order, at each gap in their counters.
+pub fn split(ordered: [Frame]) -> List<Run> {
+  var found = List<Run>()
+  first = ordered.first() else return found
+  var run = Run(first.counter)
+  for frame in ordered {
+    if frame.counter != run.next_counter { found.push(replace(edit run, Run(frame.counter))) }
+    run.add(frame)
+  }
+
+  found.push(run)
+  found
 }
 
 // Returns the whole packets, in order. Each frame is read from its own pointer, so a packet that's

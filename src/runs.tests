@@ -68,3 +68,12 @@ test "a frame of idle data in the middle of a packet is no part of it" {
   run = run_of(bytes, [:first_packet(0), :idle, :no_start])
   expect run.bytes == whole and starts(run) == [0]
 }
+
+test "a run ends at a gap, and not at the counter's wrap" {
+  ordered = [0xff_ffff, 0, 2, 3, 260].map(counter => {
+    Frame { channel: 0, counter, pointer: :no_start, data: "x" }
+  })
+
+  expect split(ordered).map(run => (run.bytes.size, run.next_counter)) == [(2, 1), (2, 4), (1, 261)]
+  expect split([]).is_empty()
+}

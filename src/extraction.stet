@@ -1,7 +1,9 @@
-// The ground's side: from the good frames of every recording to each instrument's packets.
-import ./frames { Channel, Frame }
+// The ground's side: from the good frames of every recording to each instrument's packets, and
+// the frames to request again.
+import ./frames { Channel, Counter, Frame, Link }
 import ./instruments
-import ./passes
+import ./passes { Heard }
+import ./requests { Requests }
 import ./runs
 
 pub data ChannelTally {
@@ -10,31 +12,64 @@ pub data ChannelTally {
   stranded_bytes: Size,  // their bytes that are in no whole packet
 }
 
-pub data Extraction { files: instruments.Files, channels: List<ChannelTally> = [] }
+pub data Extraction { files: instruments.Files, requests: Requests, channels: List<ChannelTally> }
 
-pub fn extract(good_frames: [Frame]) -> Extraction {
-  var extraction = Extraction { files: instruments.Files() }
+pub fn extract(good_frames: [Frame], link: Link) -> Extraction {
+  var extraction = Extraction { files: instruments.Files(), requests: Requests(), channels: [] }
   by_channel = good_frames.group_by(frame => frame.channel)
   for channel in 0..frames.idle_channel {
-    if by_channel.get(channel) is some(copies) { extraction.add_channel(channel, copies) }
+    if by_channel.get(channel) is some(copies) { extraction.add_channel(channel, copies, link) }
   }
 
   extraction
 }
 
-fn Extraction.add_channel(edit self, channel: Channel, copies: [Frame]) {
+fn Extraction.add_channel(edit self, channel: Channel, copies: [Frame], link: Link) {
   heard = passes.combine(copies)
   order = passes.in_sending_order(heard.keys())
   trusted = order.filter_map(counter => {
     if heard.get(counter) is some(:agreed(frame)) { some(frame) } else { none }
   })
 
+  found = runs.split(trusted)
   var stranded_bytes: Size = 0
-  for run in runs.split(trusted) {
+  for run in found {
     spans = run.packets()
     for span in spans { @files.add(run.bytes[span.start..span.end]) }
     stranded_bytes += run.bytes.size - spans.sum(span => span.end - span.start)
   }
 
   @channels.push(ChannelTally { channel, frame_count: trusted.size, stranded_bytes })
+
+  // Beyond the frames that were heard, only a packet that's cut shows that there were others. A
+  // disputed frame at either end shows nothing.
+  if found.first() is some(run) and trusted[0].counter == order[0] and run.begins_inside_packet() {
+    @requests.add(channel, frames.counter_after(order[0], -1), 1, :before_first)
+  }
+
+  request_holes(edit @requests, channel, order, heard)
+  if found.last() is some(run) and trusted.last()?.counter == order.last() {
+    frames_owed = run.bytes_owed().ceil_div(link.data_size())
+    @requests.add(channel, run.next_counter, frames_owed, :after_last)
+  }
+}
+
+// Requests each frame from the first in `order` to the last that's missing or disputed.
+fn request_holes(
+  edit list: Requests,
+  channel: Channel,
+  order: [Counter],
+  heard: Map<Counter, Heard>,
+) {
+  var expected = order.first() else return
+  for counter in order {
+    list.add(channel, expected, frames.steps_between(expected, counter), :missing)
+    if heard.get(counter) is some(:disputed) { list.add(channel, counter, 1, :disputed) }
+    expected = frames.counter_after(counter, 1)
+  }
+}
+
+// Whether there's no sign of a loss. Frames may still be missing at either end of a channel.
+pub fn Extraction.is_complete(self) -> Bool {
+  @requests.rows.is_empty() and @channels.all(tally => tally.stranded_bytes == 0)
 }

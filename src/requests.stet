@@ -1,0 +1,52 @@
+// The list of frames to request again.
+import ./frames { Channel, Counter }
+
+pub type Reason =
+  | missing       // No station has a good copy, though frames on both sides of it were heard.
+  | disputed      // Good copies differ.
+  | before_first  // The first frame that was heard begins inside a packet.
+  | after_last    // The last frame that was heard ends inside a packet.
+
+// The frames from `first` to `last`, with both included. It never runs through the counter's wrap.
+pub data Request { channel: Channel, first: Counter, last: Counter, reason: Reason }
+  where first <= last
+
+pub type Requests { pub readonly rows: List<Request> }
+
+pub fn Requests.new() -> Requests { Requests { rows: [] } }
+
+pub fn Requests.add(edit self, channel: Channel, first: Counter, count: Size, reason: Reason) {
+  require count <= frames.counter_count
+
+  if count == 0 { return }
+  last = first + count - 1
+  @add_row(Request { channel, first, last: min(last, frames.counter_count - 1), reason })
+  if last >= frames.counter_count {
+    @add_row(Request { channel, first: 0, last: last - frames.counter_count, reason })
+  }
+}
+
+fn Requests.add_row(edit self, row: Request) {
+  if edit @rows.last() is some(previous) and row.continues(previous) {
+    previous.last = row.last
+  } else {
+    @rows.push(row)
+  }
+}
+
+fn Request.continues(self, previous: Request) -> Bool {
+  @channel == previous.channel and @reason == previous.reason and @first == previous.last + 1
+}
+
+pub fn Requests.frame_count(self, channel: Channel) -> Int {
+  @rows.filter(row => row.channel == channel).sum(row => row.last - row.first + 1)
+}
+
+pub fn Requests.csv(self) -> Text {
+  var text = "channel,first,last,reason\n"
+  for row in @rows {
+    text.add("{row.channel},{row.first},{row.last},{row.reason.name}\n")
+  }
+
+  text
+}

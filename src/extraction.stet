@@ -2,6 +2,7 @@
 // the frames to request again.
 import ./frames { Channel, Counter, Frame, Link }
 import ./instruments
+import ./packets
 import ./passes { Heard }
 import ./requests { Requests }
 import ./runs
@@ -72,4 +73,22 @@ fn request_holes(
 // Whether there's no sign of a loss. Frames may still be missing at either end of a channel.
 pub fn Extraction.is_complete(self) -> Bool {
   @requests.rows.is_empty() and @channels.all(tally => tally.stranded_bytes == 0)
+}
+
+// A line for each channel, and one for each instrument.
+pub fn Extraction.summary(self) -> Text {
+  var text = ""
+  for tally in @channels {
+    good = tally.frame_count.with_noun("frame", "frames")
+    wanted = @requests.frame_count(tally.channel).with_commas()
+    stranded = tally.stranded_bytes.with_noun("byte", "bytes")
+    text.add("channel {tally.channel}: {good}, {wanted} to request, {stranded} in broken packets\n")
+  }
+
+  for instrument in 0..packets.idle_id {
+    file = @files.by_instrument.get(instrument) else continue
+    text.add("instrument {instrument}: {file.packet_count.with_noun("packet", "packets")}\n")
+  }
+
+  text
 }

@@ -1,11 +1,16 @@
 // The command line, and all that touches a file.
 import cli
+import file_trees
 import io
+import printf
 import system
-import ./frames { Link }
+import ./extraction { Extraction }
+import ./frames { Frame, Link }
 import ./framing
+import ./instruments
+import ./recordings
 
-// Builds a probe's frames from instrument packets.
+// Builds a probe's frames, and recovers instrument packets from recordings of them.
 data Options {
   frame_size: frames.FrameSize = 1115,  // the bytes in a frame, not counting its marker
   spacecraft: frames.Spacecraft = 1,    // the probe's number
@@ -13,7 +18,8 @@ data Options {
 }
 
 type Command =
-  | build(Build)  // pour files of packets into a recording
+  | build(Build)                              // pour files of packets into a recording
+  | extract(recordings: Recordings, Extract)  // recover the packets from one or more recordings
 
 data Build {
   sources: Sources,                   // a file of packets, and the channel that carries it
@@ -21,10 +27,16 @@ data Build {
   out: cli.File,                      // the recording to write
 }
 
+data Extract {
+  out: cli.File,  // the folder to create for the results
+}
+
+type Recordings = List<cli.File> where it.size > 0
 type Sources = List<(framing.DataChannel, cli.File)> where it.size > 0
 
 Options is cli.Cli { command as "COMMAND" }
 Build is cli.Cli { sources as "-c --channel N=FILE", out as "-o --out FILE" }
+Extract is cli.Cli { out as "-o --out FOLDER" }
 
 // Each case holds the message for the user.
 type Failure = bad_input(Text) | not_saved(Text)
@@ -55,6 +67,50 @@ fn build(options: Build, link: Link) {
   io.save_or_print(out, add => add(recording)) catch e { fail Failure.not_saved("{e}") }
 }
 
+// Returns whether there's no sign of a loss.
+fn extract(files: [cli.File], out: Path, link: Link) -> Bool {
+  contents = files.map(file => read_input(file))
+  var good_frames = List<Frame>(), summary = ""
+  for index, file in files {
+    scan = recordings.scan(contents[index], link)
+    summary.add("{printf.replace_control_chars(file.text())}: {scan.summary()}\n")
+    good_frames.extend(scan.good_frames)
+  }
+
+  if good_frames.is_empty() {
+    fail Failure.bad_input("no good frame was found. Check --frame-size and --spacecraft")
+  }
+
+  results = extraction.extract(good_frames, link)
+  save_results(results, out) catch e {
+    fail Failure.not_saved("couldn't create the folder {out.display()}: {e}")
+  }
+
+  io.write_stdout(summary + results.summary()) catch e {
+    fail Failure.not_saved("the results were saved, but the summary was lost: {e}")
+  }
+
+  results.is_complete()
+}
+
+// The folder appears whole or not at all. It has to be new or empty, so that an earlier run's files
+// are never lost, nor taken for this one's.
+fn save_results(results: Extraction, out: Path) {
+  options = system.TreeOptions {
+    max_total_bytes: Size.largest(),
+    mode: 0o666,
+    allow_empty_target: true,
+  }
+
+  file_trees.save_tree_with(out, options, (edit folder) => {
+    for instrument, file in results.files.by_instrument {
+      folder.add_file(instruments.file_name(instrument), add => add(file.bytes))
+    }
+
+    folder.add_file("requests.csv", add => add(results.requests.csv()))
+  })
+}
+
 fn report(exit_code: u8, message: Str) -> u8 {
   io.report(exit_code, "framex: {system.unquoted_line(message)}")
 }
@@ -62,10 +118,12 @@ fn report(exit_code: u8, message: Str) -> u8 {
 fn run(options: Options) -> u8 {
   link = Link { spacecraft: options.spacecraft, frame_size: options.frame_size }
   match options.command {
-    :build(build_options) => build(build_options, link)
+    :build(build_options) => {
+      build(build_options, link)
+      0
+    }
+    :extract(files, Extract { out }) => if extract(files, out.path(), link) { 0 } else { 1 }
   }
-
-  0
 }
 
 fn main() -> u8 {

@@ -1,6 +1,7 @@
 // These tests run the real main on a simulated machine.
 import server/scenarios {
-  CommandResult, check_all_or_nothing, read_file_bytes, run_command, write_file,
+  CommandResult, check_all_or_nothing, check_concurrent, read_file, read_file_bytes, run_command,
+  write_file,
 }
 import ./samples { packet }
 
@@ -61,4 +62,112 @@ test "build doesn't overwrite an input" with scenarios {
 
 test "whatever fails, a recording is whole or absent" with scenarios {
   with_tool(() => check_all_or_nothing("build -c 0=camera -o pass"))
+}
+
+// The camera's frames 0 to 4 are at places 0, 2, 4, 6 and 7 in this recording.
+fn sent() -> List<u8> {
+  expect run_command("build -c 0=camera -c 5=magnetometer -o sent --frame-size 20").exit_code == 0
+  contents("sent")
+}
+
+fn damaged(take recording: List<u8>, place: Size) -> List<u8> {
+  recording[place * 24 + 15] ^= 1
+  recording
+}
+
+test "extract gives back what build was given" with scenarios {
+  with_tool(() => {
+    write_file("pass", sent())
+    expect run_command("extract pass -o out --frame-size 20") == CommandResult {
+      stdout: """
+        pass: 8 good frames, 0 bytes skipped
+        channel 0: 5 frames, 0 to request, 0 bytes in broken packets
+        channel 5: 3 frames, 0 to request, 0 bytes in broken packets
+        instrument 7: 2 packets
+        instrument 42: 4 packets
+
+        """,
+    }
+
+    expect contents("out/instrument-0042.pkt") == camera()
+    expect contents("out/instrument-0007.pkt") == magnetometer()
+    expect read_file_bytes("out/instrument-2047.pkt") is none
+    expect read_file("out/requests.csv") == "channel,first,last,reason\n"
+  })
+}
+
+test "a loss costs only its own channel's packets, and is requested again" with scenarios {
+  with_tool(() => {
+    write_file("pass", damaged(sent(), 2))
+    expect run_command("extract pass -o out --frame-size 20") == CommandResult {
+      exit_code: 1,
+      stdout: """
+        pass: 7 good frames, 24 bytes skipped
+        channel 0: 4 frames, 1 to request, 16 bytes in broken packets
+        channel 5: 3 frames, 0 to request, 0 bytes in broken packets
+        instrument 7: 2 packets
+        instrument 42: 3 packets
+
+        """,
+    }
+
+    expect contents("out/instrument-0042.pkt") == camera()[..7] + camera()[33..]
+    expect contents("out/instrument-0007.pkt") == magnetometer()
+    expect read_file("out/requests.csv") == "channel,first,last,reason\n0,1,1,missing\n"
+  })
+}
+
+test "two stations' passes fill each other's holes" with scenarios {
+  with_tool(() => {
+    write_file("east", damaged(sent(), 2)[..130])
+    write_file("west", damaged(sent(), 4)[30..])
+    expect run_command("extract {each("east west", "west east")} -o out --frame-size 20").exit_code
+      == 0
+    expect contents("out/instrument-0042.pkt") == camera()
+    expect contents("out/instrument-0007.pkt") == magnetometer()
+  })
+}
+
+test "extract refuses recordings that it can't use, and writes nothing" with scenarios {
+  with_tool(() => {
+    write_file("pass", sent())
+    nothing = refusal("no good frame was found. Check --frame-size and --spacecraft")
+    expect run_command("extract pass -o out") == nothing
+    expect run_command("extract pass -o out --frame-size 20 --spacecraft 2") == nothing
+    expect run_command("extract pass x -o out --frame-size 20")
+      == refusal(`"x": no such file or folder`)
+
+    expect read_file("out/requests.csv") is none
+  })
+}
+
+test "extract doesn't write into a folder that has files" with scenarios {
+  with_tool(() => {
+    write_file("out/pass", sent())
+    expect run_command("extract out/pass -o out --frame-size 20") == CommandResult {
+      exit_code: 3,
+      stderr: "framex: couldn't create the folder out: it already exists\n",
+    }
+
+    expect contents("out/pass") == sent() and read_file("out/requests.csv") is none
+  })
+}
+
+test "whatever fails, the results are whole or absent" with scenarios {
+  with_tool(() => {
+    write_file("pass", sent())
+    check_all_or_nothing("extract pass -o out --frame-size 20")
+  })
+}
+
+test "two runs that write to one folder don't mix their results" with scenarios {
+  with_tool(() => {
+    write_file("whole", sent())
+    write_file("part", sent()[..24])
+    check_concurrent(
+      "extract whole -o out --frame-size 20",
+      "extract part -o out --frame-size 20",
+      busy: ["busy"],
+    )
+  })
 }

@@ -9,7 +9,7 @@
 const header_size = 6
 pub const min_size = header_size + 1
 const max_size = header_size + 65_536
-const idle_id = 0x7ff
+pub const idle_id = 0x7ff
 const idle_byte: u8 = 0x55
 
 pub type PacketSize = Int where min_size <= it <= max_size

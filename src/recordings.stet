@@ -25,3 +25,8 @@ pub fn scan(recording: [u8], link: Link) -> Scan {
 
   Scan { good_frames, skipped_bytes: skipped_bytes + (recording.size - last_end) }
 }
+
+pub fn Scan.summary(self) -> Text {
+  good = @good_frames.size.with_noun("good frame", "good frames")
+  "{good}, {@skipped_bytes.with_noun("byte", "bytes")} skipped"
+}

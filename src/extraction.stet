@@ -44,7 +44,7 @@ fn Extraction.add_channel(edit self, channel: Channel, copies: [Frame], link: Li
 
   // Beyond the frames that were heard, only a packet that's cut shows that there were others. A
   // disputed frame at either end shows nothing.
-  if found.first() is some(run) and trusted[0].counter == order[0] and run.begins_inside_packet() {
+  if found.first() is some(run) and run.first_counter == order[0] and run.begins_inside_packet() {
     @requests.add(channel, frames.counter_after(order[0], -1), 1, :before_first)
   }
 

@@ -7,9 +7,28 @@ pub type Files { pub readonly by_instrument: Map<Instrument, File> }
 
 pub fn Files.new() -> Files { Files { by_instrument: Map() } }
 
+spec fn Files.contents(self, instrument: Instrument) -> [u8] {
+  if @by_instrument.get(instrument) is some(file) { file.bytes } else { [] }
+}
+
+// The header's 11 bits are all ones in idle fill, which is a number that no instrument has.
+spec fn is_from(packet: [u8], instrument: Instrument) -> Bool {
+  packet.size >= 2 and Int(packet[0]) % 8 * 256 + packet[1] == instrument and instrument != 2047
+}
+
 // Appends a whole packet, with its header, to its instrument's file. Idle fill is dropped.
 pub fn Files.add(edit self, packet: [u8]) {
   require packet.size >= packets.min_size
+
+  // A packet changes no file but the one that its header names, and idle fill changes none.
+  claim every instrument: Instrument {
+    @contents(instrument)
+      == if is_from(packet, instrument) {
+        (old self).contents(instrument) + packet
+      } else {
+        (old self).contents(instrument)
+      }
+  }
 
   instrument = packets.instrument_of(packet) else return
   edit file = @by_instrument.get_or_insert(instrument, File {})

@@ -35,9 +35,8 @@ fn Extraction.add_channel(edit self, channel: Channel, copies: [Frame], link: Li
   found = runs.split(trusted)
   var stranded_bytes: Size = 0
   for run in found {
-    spans = run.packets()
-    for span in spans { @files.add(run.bytes[span.start..span.end]) }
-    stranded_bytes += run.bytes.size - spans.sum(span => span.end - span.start)
+    stranded = deliver(run, edit @files)
+    stranded_bytes = Size.of(stranded_bytes + stranded) else panic("the runs are all in memory")
   }
 
   @channels.push(ChannelTally { channel, frame_count: trusted.size, stranded_bytes })
@@ -53,6 +52,20 @@ fn Extraction.add_channel(edit self, channel: Channel, copies: [Frame], link: Li
     frames_owed = run.bytes_owed().ceil_div(link.data_size())
     @requests.add(channel, run.next_counter, frames_owed, :after_last)
   }
+}
+
+// Files the run's packets, and returns how many of its bytes are in none of them.
+fn deliver(run: runs.Run, edit files: instruments.Files) -> Size {
+  spans = run.packets()
+  var stranded_bytes: Size = run.bytes.size
+  for index, span in spans {
+    invariant stranded_bytes >= run.bytes.size - if index == 0 { 0 } else { spans[index - 1].end }
+
+    files.add(run.bytes[span.start..span.end])
+    stranded_bytes -= span.end - span.start
+  }
+
+  stranded_bytes
 }
 
 // Requests each frame from the first in `order` to the last that's missing or disputed.

@@ -1,4 +1,8 @@
 // The command line, and all that touches a file.
+
+// No recording, however damaged, may trip an index or a sum.
+must only panic explicitly
+
 import cli
 import file_trees
 import io

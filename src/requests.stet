@@ -39,7 +39,12 @@ fn Request.continues(self, previous: Request) -> Bool {
 }
 
 pub fn Requests.frame_count(self, channel: Channel) -> Int {
-  @rows.filter(row => row.channel == channel).sum(row => row.last - row.first + 1)
+  var count = 0
+  for row in @rows.filter(each => each.channel == channel) {
+    count = count.checked_add(row.last - row.first + 1) else panic("a frame is only requested once")
+  }
+
+  count
 }
 
 pub fn Requests.csv(self) -> Text {

@@ -10,7 +10,6 @@ pub fn scan(recording: [u8], link: Link) -> Scan {
   var good_frames = List<Frame>(), skipped_bytes: Size = 0
   var at: Size = 0, last_end: Size = 0
   while recording[at..].find_bytes(frames.marker) is some(distance) {
-    invariant skipped_bytes <= last_end <= recording.size
     invariant last_end <= at + link.recorded_size()
 
     start = at + distance

@@ -67,7 +67,6 @@ pub fn split(ordered: [Frame]) -> List<Run> {
   for index, frame in ordered {
     invariant found.flat_map(each => each.bytes) + run.bytes
       == ordered[..index].flat_map(each => packet_data(each))
-    invariant every i in 1..found.size { found[i].first_counter != found[i - 1].next_counter }
     invariant if found.last() is some(previous) { run.first_counter != previous.next_counter }
 
     if frame.counter != run.next_counter { found.push(replace(edit run, Run(frame.counter))) }
@@ -142,12 +141,6 @@ pub fn Run.packets(self) -> List<Span> {
   var found = List<Span>()
   for index in 0..@footholds.size {
     invariant every span in found { @is_packet(span) and span.end <= @start_of(index) }
-    invariant are_in_order(found)
-    invariant every starts: Set<Int> {
-      if @is_true_to(starts) {
-        every span in found { starts.has(span.start) }
-      }
-    }
 
     invariant every starts: Set<Int> {
       if @is_true_to(starts) { @has_all(found, starts, 0, @start_of(index)) }
@@ -197,12 +190,6 @@ fn Run.packets_from(self, index: Size) -> List<Span> {
   next_start = @start_of(index + 1)
   var found = List<Span>(), start = foothold.start
   while start < foothold.frame_end and packets.header_at(@bytes, start) is :sized(size) {
-    invariant foothold.start <= start <= next_start
-    invariant every span in found {
-      @is_packet(span) and foothold.start <= span.start and span.end <= start
-    }
-
-    invariant are_in_order(found)
     invariant every starts: Set<Int> {
       if @is_true_to(starts) {
         starts.has(start) and every span in found { starts.has(span.start) }

@@ -20,3 +20,23 @@
    that some station received well is not.
 6. What `build` puts in frames, `extract` gives back byte for byte.
 7. No input is overwritten, and a run that fails leaves no half-written results.
+
+## Other rules
+- A frame is good if its marker, version, spacecraft and checksum are right, and its pointer is
+  possible. Any other bytes are skipped, including a frame whose only damage is in its marker.
+- Frames have no insert zone, control field, randomizing or error-correcting code, and begin on a
+  byte boundary.
+- Idle fill is a packet of instrument 2047, a frame whose pointer is 0x7FE, or a frame on channel 63.
+  Channel 63's frames are never requested.
+- A packet whose size contradicts the later pointers is dropped. So is one whose version isn't 0,
+  along with the rest that begin in its frame. That gives exit code 1 but no request, since the
+  frames arrived as they were sent.
+- An instrument that uses several channels has the lowest channel's packets first in its file.
+- Packets' sequence counts aren't read. A packet that the probe sent twice, in different frames, is
+  written twice.
+- A row of requests.csv includes both its `first` and its `last`. A range that runs through the
+  counter's wrap takes two rows.
+- `extract` needs a folder that's new or empty, in one that exists. It writes nothing if no recording
+  has a good frame.
+- `build` replaces its output file. Files that are given for one channel are sent in that order, and
+  channels take turns a frame at a time. An idle packet completes each channel's last frame.

@@ -66,8 +66,8 @@ A *run* is a series of one channel's frames with consecutive counters.
   the counters in order loses and repeats none.
 - Filing a packet changes only the file of the instrument that its header names, and filing an idle
   packet changes none. A frame of idle data adds nothing to its run.
-- No input makes the program's own code index out of range or overflow. Two totals in the summary
-  are checked at run time instead.
+- No input makes the program's own code index out of range or overflow, apart from the summary's
+  counts and totals, which are checked at run time.
 
 ## What's only tested
 - The formats and the checksum, building frames, and finding the good ones among noise and dropouts.

@@ -22,6 +22,11 @@ pub type Header =
   | bad_version
 
 pub fn header_at(bytes: [u8], at: Size) -> Header {
+  // The claims about runs rest on this function, so it's tied to the layout above.
+  claim (result is :cut_short) == (bytes.size - at < 6)
+  claim (result is :bad_version) == (bytes.size - at >= 6 and bytes[at] >= 32)
+  claim if result is :sized(size) { size == 6 + Int(bytes[at + 4]) * 256 + bytes[at + 5] + 1 }
+
   if at > bytes.size - header_size { return :cut_short }
   if bytes[at] >> 5 != 0 { return :bad_version }
   :sized(min_size + Int(bytes.load_be16(at + 4)))

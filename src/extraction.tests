@@ -99,10 +99,26 @@ table Sender | id: Int {
   idle       | 2047
 }
 
+// Small frames often cut a header, and large ones need every bit of their pointers.
+type Scale = small | any_size | largest
+
+fn Scale.data_size(self, edit rng: random.Rng) -> Size {
+  match self {
+    :small => 1 + rng.below(30)
+    :any_size => 1 + rng.below(2038)
+    :largest => 2038
+  }
+}
+
 type BodySize = Int where 1 <= it <= 40
-type DataSize = Int where 1 <= it <= 30
-data Sent { sender: Sender, body_size: BodySize, is_on_second_channel: Bool }
+data Sent { sender: Sender, body_size: BodySize, is_long: Bool, is_on_second_channel: Bool }
 type Traffic = List<Sent> where it.size <= 20
+
+// A long packet takes up to about four frames, however large they are.
+fn Sent.body(self, data_size: Size, edit rng: random.Rng) -> List<u8> {
+  extra = if @is_long and data_size > 30 { rng.below(4 * data_size) } else { 0 }
+  rng.bytes(@body_size + extra)
+}
 
 // What a station makes of a frame.
 type Fate = heard | heard_twice | heard_after_noise | lost | flipped | no_front | no_back
@@ -122,95 +138,189 @@ fn record(frame: [u8], fate: Fate, edit rng: random.Rng, edit recording: List<u8
   }
 }
 
-// One channel as it was sent, and which of its frames some station heard.
-data ModelChannel { packets: List<(Sender, List<u8>)> = [], is_heard: List<Bool> = [] }
+type Verdict = good | lost | disputed
+
+data Stations { link: Link, trouble: F64, recordings: List<List<u8>> = [[], []] }
+
+fn Stations.receive(edit self, frame: Frame, edit rng: random.Rng) -> Verdict {
+  var bytes = List<u8>(), is_heard = false
+  @link.write(frame, edit bytes)
+  for edit recording in @recordings {
+    fate = if rng.chance(@trouble) { Fate.all[rng.below(Fate.all.size)] } else { Fate.heard }
+    record(bytes, fate, edit rng, edit recording)
+    if fate is :heard | :heard_twice | :heard_after_noise { is_heard = true }
+  }
+
+  if not is_heard { return :lost }
+  if not rng.chance(@trouble / 8.0) { return :good }
+
+  // One of them also hears a rival, which has the right checksum but other data or another pointer.
+  var data = copy frame.data, pointer = frame.pointer
+  if rng.chance(0.5) {
+    data[rng.below(data.size)] ^= u8(1) << rng.below(8)
+  } else {
+    pointer = if pointer is :no_start { :idle } else { :no_start }
+  }
+
+  @link.write(Frame { ..frame, pointer, data }, edit @recordings[rng.below(2)])
+  :disputed
+}
+
+// The part of its channel's packets that a frame carried, which is empty for a frame of idle data.
+data Slot { from: Int, to: Int, verdict: Verdict }
+
+// One channel as it was sent, and what became of each of its frames.
+data ModelChannel { packets: List<(Sender, List<u8>)> = [], slots: List<Slot> = [] }
+
+fn ModelChannel.size(self) -> Int { @slots.last()?.to else 0 }
 
 // Each packet's start, and then where the fill starts and ends.
-fn ModelChannel.boundaries(self, data_size: Int) -> List<Int> {
+fn ModelChannel.boundaries(self) -> List<Int> {
   var boundaries: List<Int> = [0], at = 0
   for (_, bytes) in @packets {
     at += bytes.size
     boundaries.push(at)
   }
 
-  boundaries + [@is_heard.size * data_size]
+  boundaries + [@size()]
 }
 
-fn ModelChannel.heard_all(self, start: Int, end: Int, data_size: Int) -> Bool {
-  @is_heard[start / data_size..=(end - 1) / data_size].all(is_heard => is_heard)
+fn ModelChannel.heard_all(self, start: Int, end: Int) -> Bool {
+  @slots.all(slot => slot.verdict == :good or slot.to <= start or end <= slot.from)
+}
+
+fn ModelChannel.tally(self, channel: Channel) -> ChannelTally {
+  good = @slots.filter(slot => slot.verdict == :good)
+  var stranded_bytes = good.sum(slot => slot.to - slot.from)
+  boundaries = @boundaries()
+  for index in 1..boundaries.size {
+    (start, end) = (boundaries[index - 1], boundaries[index])
+    if @heard_all(start, end) { stranded_bytes -= end - start }
+  }
+
+  ChannelTally { channel, frame_count: good.size, stranded_bytes }
 }
 
 // The frames to request, as places in the channel, and why.
 fn ModelChannel.wanted(self, data_size: Int) -> List<(Int, requests.Reason)> {
   var wanted = List<(Int, requests.Reason)>()
-  first = @is_heard.find(true) else return wanted
-  last = @is_heard.find_last(true) else return wanted
-  boundaries = @boundaries(data_size)
-  if not boundaries.has(first * data_size) { wanted.push((first - 1, :before_first)) }
+  first = @slots.find_where(slot => slot.verdict != :lost) else return wanted
+  last = @slots.find_last_where(slot => slot.verdict != :lost) else return wanted
+  boundaries = @boundaries()
+
+  // Frames of idle data don't show whether a packet was under way.
+  if @slots[first..].first_where(slot => slot.verdict != :good or slot.from < slot.to) is some(slot)
+      and slot.verdict == :good
+      and not boundaries.has(slot.from) {
+    wanted.push((first - 1, :before_first))
+  }
+
   for place in first..=last {
-    if not @is_heard[place] { wanted.push((place, :missing)) }
+    match @slots[place].verdict {
+      :good => {}
+      :lost => wanted.push((place, :missing))
+      :disputed => wanted.push((place, :disputed))
+    }
   }
 
   // The last packet's size is known if it was heard from its start to the end of its header.
-  heard_to = (last + 1) * data_size
+  heard_to = @slots[last].to
   cut = boundaries.find_last_where(start => start <= heard_to) else panic("0 is a boundary")
   start = boundaries[cut]
-  if start < heard_to and @heard_all(start, heard_to, data_size) {
+  if start < heard_to and @slots[..=last].all(slot => slot.verdict == :good or slot.to <= start) {
     end = if heard_to - start >= 6 { boundaries[cut + 1] } else { start + 7 }
-    for place in last + 1..end.ceil_div(data_size) { wanted.push((place, :after_last)) }
+    for step in 1..=(end - heard_to).ceil_div(data_size) { wanted.push((last + step, :after_last)) }
   }
 
   wanted
 }
 
+// The two channels that carry packets.
+const data_channels: List<framing.DataChannel> = [0, 62]
+
+// Sends the frames on to the stations, and notes what becomes of them. `build` makes no frames of
+// idle data and none on channel 63, so they're mixed in here, with packets as their bait.
+fn transmit(
+  built: [Frame],
+  first: Counter,
+  edit stations: Stations,
+  edit channels: List<ModelChannel>,
+  edit rng: random.Rng,
+) {
+  idle_chance = each(0.0, 0.2)
+  data_size = stations.link.data_size()
+  bait = packet(Sender.camera.id, "b").repeat(data_size.ceil_div(7))
+  for frame in built {
+    edit model = channels[Int(frame.channel != data_channels[0])]
+    var turn: List<Frame> = [frame]
+    if rng.chance(idle_chance) {
+      turn.insert(rng.below(2), Frame { ..frame, pointer: :idle, data: bait[..data_size] })
+    }
+
+    var idle_count = model.slots.count(slot => slot.from == slot.to)
+    for next in turn {
+      is_idle = next.pointer is :idle
+      counter = if is_idle { first + model.slots.size } else { next.counter + idle_count }
+      verdict = stations.receive(Frame { ..next, counter: counter % (1 << 24) }, edit rng)
+      from = model.size()
+      model.slots.push(Slot { from, to: if is_idle { from } else { from + data_size }, verdict })
+      if is_idle { idle_count += 1 }
+    }
+
+    if rng.chance(idle_chance) {
+      idle = Frame { ..frame, channel: 63, pointer: :first_packet(0), data: bait[..data_size] }
+      _ = stations.receive(idle, edit rng)
+    }
+  }
+}
+
 test "extraction agrees with a model, whatever two stations lose" (
   traffic: Traffic,
-  data_size: DataSize,
+  scale: Scale,
   first: Counter,
   seed: u32,
 ) {
+  var rng = random.new(seed), channels: List<ModelChannel> = [ModelChannel {}, ModelChannel {}]
+  data_size = scale.data_size(edit rng)
   agreed = Link { spacecraft: 1, frame_size: data_size + 10 }
-  var rng = random.new(seed), channels = [ModelChannel {}, ModelChannel {}]
   var streams = Map<framing.DataChannel, framing.Stream>()
   for sent in traffic {
-    channel = Int(sent.is_on_second_channel)
-    bytes = packet(sent.sender.id, rng.bytes(sent.body_size))
-    streams.get_or_insert(channel, framing.Stream()).add_file(bytes)
-    channels[channel].packets.push((sent.sender, bytes))
+    index = Int(sent.is_on_second_channel)
+    bytes = packet(sent.sender.id, sent.body(data_size, edit rng))
+    streams.get_or_insert(data_channels[index], framing.Stream()).add_file(bytes)
+    channels[index].packets.push((sent.sender, bytes))
   }
 
-  trouble = each(0.0, 0.4, 1.0)
-  var east = List<u8>(), west = List<u8>()
+  var stations = Stations { link: agreed, trouble: each(0.0, 0.4, 1.0) }
   signal = framing.build(streams, agreed, first)
-  for frame in signal.chunks(agreed.recorded_size()) {
-    fates = List.filled_by(2, _ => {
-      if rng.chance(trouble) { Fate.all[rng.below(Fate.all.size)] } else { Fate.heard }
-    })
-
-    record(frame, fates[0], edit rng, edit east)
-    record(frame, fates[1], edit rng, edit west)
-    is_heard = fates.any(fate => fate is :heard | :heard_twice | :heard_after_noise)
-    channels[frame[5] & 1].is_heard.push(is_heard)
-  }
+  built = recordings.scan(signal, agreed)
+  expect built.skipped_bytes == 0
+  transmit(built.good_frames, first, edit stations, edit channels, edit rng)
 
   var files = Map<Int, List<u8>>(), wanted = List<(Int, Int, requests.Reason)>()
-  for channel, model in channels {
-    boundaries = model.boundaries(data_size)
-    for index, (sender, bytes) in model.packets {
-      if sender != :idle and model.heard_all(boundaries[index], boundaries[index + 1], data_size) {
+  var tallies = List<ChannelTally>()
+  for index, model in channels {
+    boundaries = model.boundaries()
+    for place, (sender, bytes) in model.packets {
+      if sender != :idle and model.heard_all(boundaries[place], boundaries[place + 1]) {
         files.get_or_insert(sender.id, []).extend(bytes)
       }
     }
 
     for (place, reason) in model.wanted(data_size) {
-      wanted.push((channel, (first + place).floor_mod(1 << 24), reason))
+      wanted.push((data_channels[index], (first + place).floor_mod(1 << 24), reason))
+    }
+
+    if model.slots.any(slot => slot.verdict != :lost) {
+      tallies.push(model.tally(data_channels[index]))
     }
   }
 
-  good_frames =
-    recordings.scan(east, agreed).good_frames + recordings.scan(west, agreed).good_frames
+  good_frames = recordings.scan(stations.recordings[0], agreed).good_frames
+    + recordings.scan(stations.recordings[1], agreed).good_frames
   extraction = extract(good_frames, agreed)
   expect Map.of_pairs(extraction.contents()) == files
+  expect extraction.channels == tallies
 
   var requested = List<(Int, Int, requests.Reason)>()
   for row in extraction.requests.rows {
@@ -218,5 +328,7 @@ test "extraction agrees with a model, whatever two stations lose" (
   }
 
   expect requested == wanted
-  if trouble == 0.0 { expect extraction.is_complete() }
+  expect extraction.is_complete()
+    == (wanted.is_empty() and tallies.all(tally => tally.stranded_bytes == 0))
+  if stations.trouble == 0.0 { expect extraction.is_complete() }
 }

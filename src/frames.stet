@@ -49,15 +49,27 @@ pub type Pointer =
 pub data Frame { channel: Channel, counter: Counter, pointer: Pointer, data: [u8] }
   where if pointer is :first_packet(offset) { offset < data.size } else { true }
 
+// How many frames after `first` a counter comes, as it goes through its wrap. Claims say in these
+// terms which frame is earlier.
+pub spec fn place(first: Counter, counter: Counter) -> Int {
+  if counter >= first { counter - first } else { counter - first + 16_777_216 }
+}
+
 // Returns the counter of the frame that's `steps` later, or earlier if that's negative.
 pub fn counter_after(counter: Counter, steps: Int) -> Counter {
   require -counter_count <= steps <= counter_count
+
+  claim if 0 <= steps < counter_count { place(counter, result) == steps }
 
   (counter + steps).floor_mod(counter_count)
 }
 
 // Returns how many steps forward lead from one counter to another.
-pub fn steps_between(from: Counter, to: Counter) -> Size { (to - from).floor_mod(counter_count) }
+pub fn steps_between(from: Counter, to: Counter) -> Size {
+  claim result == place(from, to)
+
+  (to - from).floor_mod(counter_count)
+}
 
 fn checksum(bytes: [u8]) -> u16 { u16.wrap(ccitt.update_raw(0xffff, bytes)) }
 

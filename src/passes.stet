@@ -1,6 +1,6 @@
 // Combines what the stations heard on one channel. The order of the copies doesn't matter, so
 // passes may overlap, and frames that were sent again may come at any point.
-import ./frames { Counter, Frame }
+import ./frames { Counter, Frame, place }
 
 pub type Heard =
   | agreed(Frame)  // Every good copy is the same.
@@ -35,18 +35,85 @@ pub fn combine(copies: [Frame]) -> Map<Counter, Heard> {
   heard
 }
 
+// Whether the counters all belong to the 8,388,608 frames that begin with `first`.
+pub spec fn are_in_span(first: Counter, counters: [Counter]) -> Bool {
+  every counter in counters { place(first, counter) < 8_388_608 }
+}
+
+// Whether a probe that began at `first` would have sent the counters in this order.
+pub spec fn are_in_order(first: Counter, counters: [Counter]) -> Bool {
+  every later in 0..counters.size {
+    every earlier in 0..later {
+      place(first, counters[earlier]) < place(first, counters[later])
+    }
+  }
+}
+
+spec fn are_different(counters: [Counter]) -> Bool {
+  every later in 0..counters.size {
+    every earlier in 0..later { counters[earlier] != counters[later] }
+  }
+}
+
 // The counter wraps, so the lowest needn't be the earliest. Picture the counters on a circle: the
 // frames are taken to begin just after the widest gap in it.
 pub fn in_sending_order(take counters: List<Counter>) -> List<Counter> {
+  proved require are_different(counters)
+
   claim is_permutation(result, old counters)
 
+  // Wherever the probe began, this is the order in which it sent them.
+  claim every first: Counter {
+    if are_in_span(first, old counters) { are_in_order(first, result) }
+  }
+
+  // Even if they fit in no span, the order goes around the circle just once.
+  claim if result.first() is some(first) { are_in_order(first, result) }
+
   counters.sort()
+  prove every later in 0..counters.size {
+    every earlier in 0..later { counters[earlier] < counters[later] }
+  }
+
   var first: Size = 0, widest = 0
   for index, counter in counters {
+    invariant first < counters.size or first == 0
+    invariant every i in 0..index { gap_before(counters, i) <= widest }
+    invariant widest == 0 or (first < counters.size and widest == gap_before(counters, first))
+
     previous = counters[if index == 0 { counters.size - 1 } else { index - 1 }]
     gap = frames.steps_between(previous, counter)
     if gap > widest { (first, widest) = (index, gap) }
   }
 
+  prove every start: Counter {
+    if are_in_span(start, counters) { are_in_order(start, counters[first..] + counters[..first]) }
+  } by {
+    widest_gap_is_outside(counters, first, start)
+  }
+
   counters[first..] + counters[..first]
+}
+
+spec fn gap_before(sorted: [Counter], index: Int) -> Int {
+  if not (0 <= index < sorted.size) { return 0 }
+  place(sorted[if index == 0 { sorted.size - 1 } else { index - 1 }], sorted[index])
+}
+
+// The gap that has `start` in it is over half of the circle, so no other is as wide.
+proof fn widest_gap_is_outside(sorted: [Counter], widest: Size, start: Counter) {
+  require widest <= sorted.size and are_in_span(start, sorted)
+  require every later in 0..sorted.size {
+    every earlier in 0..later { sorted[earlier] < sorted[later] }
+  }
+
+  require every i in 0..sorted.size { gap_before(sorted, i) <= gap_before(sorted, widest) }
+
+  claim are_in_order(start, sorted[widest..] + sorted[..widest])
+
+  if sorted.size > 1 {
+    earliest = sorted.find_where(counter => counter >= start) else 0
+    prove gap_before(sorted, earliest) > 8_388_608
+    prove widest == earliest
+  }
 }

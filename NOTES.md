@@ -36,6 +36,8 @@
   written twice.
 - A row of requests.csv includes both its `first` and its `last`. A range that runs through the
   counter's wrap takes two rows.
+- No frame is requested twice. The requests for a cut packet stop short of any frame that was heard,
+  which only matters if the counters are scattered around their whole range.
 - `extract` needs a folder that's new or empty, in one that exists. It writes nothing if no recording
   has a good frame.
 - `build` replaces its output file. Files that are given for one channel are sent in that order, and

@@ -1,10 +1,10 @@
 // The ground's side: from the good frames of every recording to each instrument's packets, and
 // the frames to request again.
-import ./frames { Channel, Counter, Frame, Link }
+import ./frames { Channel, Frame, Link }
 import ./instruments
 import ./packets
-import ./passes { Heard }
-import ./requests { Requests }
+import ./passes
+import ./requests { CutEnds, Requests }
 import ./runs
 
 pub data ChannelTally {
@@ -43,15 +43,16 @@ fn Extraction.add_channel(edit self, channel: Channel, copies: [Frame], link: Li
 
   // Beyond the frames that were heard, only a packet that's cut shows that there were others. A
   // disputed frame at either end shows nothing.
-  if found.first() is some(run) and run.first_counter == order[0] and run.begins_inside_packet() {
-    @requests.add(channel, frames.counter_after(order[0], -1), 1, :before_first)
+  var cut = CutEnds {}
+  if found.first() is some(run) and order.first() == run.first_counter {
+    cut.frames_before = if run.begins_inside_packet() { 1 } else { 0 }
   }
 
-  request_holes(edit @requests, channel, order, heard)
   if found.last() is some(run) and trusted.last()?.counter == order.last() {
-    frames_owed = run.bytes_owed().ceil_div(link.data_size())
-    @requests.add(channel, run.next_counter, frames_owed, :after_last)
+    cut.frames_after = run.bytes_owed().ceil_div(link.data_size())
   }
+
+  @requests.add_channel(channel, order, heard, cut)
 }
 
 // Files the run's packets, and returns how many of its bytes are in none of them.
@@ -66,21 +67,6 @@ fn deliver(run: runs.Run, edit files: instruments.Files) -> Size {
   }
 
   stranded_bytes
-}
-
-// Requests each frame from the first in `order` to the last that's missing or disputed.
-fn request_holes(
-  edit list: Requests,
-  channel: Channel,
-  order: [Counter],
-  heard: Map<Counter, Heard>,
-) {
-  var expected = order.first() else return
-  for counter in order {
-    list.add(channel, expected, frames.steps_between(expected, counter), :missing)
-    if heard.get(counter) is some(:disputed) { list.add(channel, counter, 1, :disputed) }
-    expected = frames.counter_after(counter, 1)
-  }
 }
 
 // Whether there's no sign of a loss. Frames may still be missing at either end of a channel.

@@ -79,6 +79,24 @@ test "a disputed frame at either end is requested just once" {
   expect extract(sent + rivals, link).requested() == ["3,0,0,disputed", "3,3,3,disputed"]
 }
 
+// These lie too far apart to be one pass, but nothing stops a recording from holding them.
+test "the requests at the ends don't run around the circle into frames that were heard" {
+  narrow = Link { spacecraft: 1, frame_size: 11 }
+  idle = Frame { channel: 3, counter: 0, pointer: :idle, data: "U" }
+  var heard = List.filled_by(512, index => Frame { ..idle, counter: index * 32_767 })
+  heard[0] = Frame { ..idle, pointer: :no_start }
+
+  // The last frames hold the header of a packet that needs 65,536 more.
+  header: [u8] = [0, 1, 0xc0, 0, 0xff, 0xff]
+  for at in 0..6 {
+    pointer: frames.Pointer = if at == 0 { :first_packet(0) } else { :no_start }
+    heard.push(Frame { ..idle, counter: 511 * 32_767 + 1 + at, pointer, data: header[at..=at] })
+  }
+
+  expect extract(heard, narrow).requested().filter(row => not row.ends_with("missing"))
+    == ["3,16777215,16777215,before_first", "3,16743944,16777214,after_last"]
+}
+
 test "a loss of whole packets, and a malformed packet, each make the result incomplete" {
   recording = recording_of(concat([long("a"), long("b"), long("c")]))
   var sent = frames_of(recording)
@@ -86,6 +104,13 @@ test "a loss of whole packets, and a malformed packet, each make the result inco
 
   sent[2] = Frame { ..sent[2], data: "xxxxxxxxxx" }
   extraction = extract(sent, link)
+  expect extraction.requested().is_empty() and not extraction.is_complete()
+}
+
+test "a header of the wrong version in the last frame shows nothing to request" {
+  recording = recording_of(long("a") + long("b"))
+  sent = frames_of(recording)
+  extraction = extract(sent[..2] + [Frame { ..sent[2], data: "xxxxxxxxxx" }], link)
   expect extraction.requested().is_empty() and not extraction.is_complete()
 }
 

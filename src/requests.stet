@@ -1,5 +1,6 @@
 // The list of frames to request again.
 import ./frames { Channel, Counter }
+import ./passes { Heard }
 
 pub type Reason =
   | missing       // No station has a good copy, though frames on both sides of it were heard.
@@ -15,7 +16,39 @@ pub type Requests { pub readonly rows: List<Request> }
 
 pub fn Requests.new() -> Requests { Requests { rows: [] } }
 
-pub fn Requests.add(edit self, channel: Channel, first: Counter, count: Size, reason: Reason) {
+// How many frames are known to lie beyond each end of what was heard on a channel.
+pub data CutEnds { frames_before: Size = 0, frames_after: Size = 0 }
+
+// Requests what a channel lacks. `order` has the counters of `heard`, in sending order.
+pub fn Requests.add_channel(
+  edit self,
+  channel: Channel,
+  order: [Counter],
+  heard: Map<Counter, Heard>,
+  cut: CutEnds,
+) {
+  first = order.first() else return
+  after_last = frames.counter_after(order[order.size - 1], 1)
+
+  // The counters form a circle, so both ends reach into the same gap, and mustn't overrun it.
+  gap = frames.steps_between(after_last, first)
+  before_count = min(cut.frames_before, gap)
+  @add(channel, frames.counter_after(first, -before_count), before_count, :before_first)
+  @add_holes(channel, order, heard)
+  @add(channel, after_last, min(cut.frames_after, gap - before_count), :after_last)
+}
+
+// Requests each frame from the first in `order` to the last that's missing or disputed.
+fn Requests.add_holes(edit self, channel: Channel, order: [Counter], heard: Map<Counter, Heard>) {
+  var expected = order.first() else return
+  for counter in order {
+    @add(channel, expected, frames.steps_between(expected, counter), :missing)
+    if heard.get(counter) is some(:disputed) { @add(channel, counter, 1, :disputed) }
+    expected = frames.counter_after(counter, 1)
+  }
+}
+
+fn Requests.add(edit self, channel: Channel, first: Counter, count: Size, reason: Reason) {
   require count <= frames.counter_count
 
   if count == 0 { return }

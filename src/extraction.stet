@@ -1,6 +1,6 @@
 // The ground's side: from the good frames of every recording to each instrument's packets, and
 // the frames to request again.
-import ./frames { Channel, Frame, Link }
+import ./frames { Channel, Counter, Frame, Link }
 import ./instruments
 import ./packets
 import ./passes
@@ -15,10 +15,30 @@ pub data ChannelTally {
 
 pub data Extraction { files: instruments.Files, requests: Requests, channels: List<ChannelTally> }
 
+pub spec fn on_channel(good_frames: [Frame], channel: Int) -> [Frame] {
+  good_frames.filter(frame => frame.channel == channel)
+}
+
 pub fn extract(good_frames: [Frame], link: Link) -> Extraction {
+  // A frame that's missing between two others is requested, and so is a disputed one. No frame is
+  // requested twice, and a good one never is.
+  claim every channel in 0..63 {
+    result.requests.are_right(channel, on_channel(good_frames, channel))
+  }
+
+  claim every counter: Counter { result.requests.reasons(63, counter) == [] }
+
   var extraction = Extraction { files: instruments.Files(), requests: Requests(), channels: [] }
   by_channel = good_frames.group_by(frame => frame.channel)
   for channel in 0..frames.idle_channel {
+    invariant every done in 0..channel {
+      extraction.requests.are_right(done, on_channel(good_frames, done))
+    }
+
+    invariant every later in channel..64 {
+      every counter: Counter { extraction.requests.reasons(later, counter) == [] }
+    }
+
     if by_channel.get(channel) is some(copies) { extraction.add_channel(channel, copies, link) }
   }
 
@@ -26,8 +46,21 @@ pub fn extract(good_frames: [Frame], link: Link) -> Extraction {
 }
 
 fn Extraction.add_channel(edit self, channel: Channel, copies: [Frame], link: Link) {
+  proved require every counter: Counter { @requests.reasons(channel, counter) == [] }
+
+  claim @requests.are_right(channel, copies)
+  claim every other: Channel {
+    every counter: Counter {
+      if other != channel {
+        @requests.reasons(other, counter) == (old @requests).reasons(other, counter)
+      }
+    }
+  }
+
   heard = passes.combine(copies)
   order = passes.in_sending_order(heard.keys())
+  proof passes.is_in_sending_order(order, heard, copies)
+
   trusted = order.filter_map(counter => {
     if heard.get(counter) is some(:agreed(frame)) { some(frame) } else { none }
   })
@@ -53,6 +86,11 @@ fn Extraction.add_channel(edit self, channel: Channel, copies: [Frame], link: Li
   }
 
   @requests.add_channel(channel, order, heard, cut)
+  prove every counter: Counter {
+    requests.is_right(requests.wanted(counter, order, heard, cut), counter, copies)
+  } by {
+    requests.wanted_is_right(counter, order, heard, cut, copies)
+  }
 }
 
 // Files the run's packets, and returns how many of its bytes are in none of them.

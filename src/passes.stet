@@ -1,19 +1,42 @@
 // Combines what the stations heard on one channel. The order of the copies doesn't matter, so
 // passes may overlap, and frames that were sent again may come at any point.
+part proofs/passes
+
 import ./frames { Counter, Frame, place }
 
 pub type Heard =
   | agreed(Frame)  // Every good copy is the same.
   | disputed       // Two good copies differ, so neither can be trusted.
 
+pub spec fn is_heard(copies: [Frame], counter: Counter) -> Bool {
+  any frame in copies { frame.counter == counter }
+}
+
+pub spec fn is_disputed(copies: [Frame], counter: Counter) -> Bool {
+  any one in copies {
+    one.counter == counter and any other in copies { other.counter == counter and other != one }
+  }
+}
+
+// Whether some station received the frame well, and no other copy contradicts it.
+pub spec fn is_good(copies: [Frame], counter: Counter) -> Bool {
+  is_heard(copies, counter) and not is_disputed(copies, counter)
+}
+
 spec fn is_fair(verdict: Heard, counter: Counter, copies: [Frame]) -> Bool {
   match verdict {
     :agreed(frame) => frame.counter == counter and copies.has(frame) and every other in copies {
       if other.counter == counter { other == frame }
     }
-    :disputed => any one in copies {
-      one.counter == counter and any other in copies { other.counter == counter and other != one }
-    }
+    :disputed => is_disputed(copies, counter)
+  }
+}
+
+// Whether `heard` has just the counters of the copies, and marks just the disputed ones.
+pub spec fn sums_up(heard: Map<Counter, Heard>, copies: [Frame]) -> Bool {
+  every counter: Counter {
+    heard.has(counter) == is_heard(copies, counter)
+      and (heard.get(counter) is some(:disputed)) == is_disputed(copies, counter)
   }
 }
 
@@ -22,6 +45,7 @@ pub fn combine(copies: [Frame]) -> Map<Counter, Heard> {
   // Every copy is accounted for, and none is made up.
   claim every frame in copies { result.has(frame.counter) }
   claim every counter, verdict in result { is_fair(verdict, counter, copies) }
+  claim sums_up(result, copies)
 
   var heard = Map<Counter, Heard>()
   for index, frame in copies {
@@ -40,6 +64,11 @@ pub spec fn are_in_span(first: Counter, counters: [Counter]) -> Bool {
   every counter in counters { place(first, counter) < 8_388_608 }
 }
 
+// The same, for the frames that were heard.
+pub spec fn fit_in_span(first: Counter, copies: [Frame]) -> Bool {
+  every frame in copies { place(first, frame.counter) < 8_388_608 }
+}
+
 // Whether a probe that began at `first` would have sent the counters in this order.
 pub spec fn are_in_order(first: Counter, counters: [Counter]) -> Bool {
   every later in 0..counters.size {
@@ -49,9 +78,16 @@ pub spec fn are_in_order(first: Counter, counters: [Counter]) -> Bool {
   }
 }
 
-spec fn are_different(counters: [Counter]) -> Bool {
-  every later in 0..counters.size {
-    every earlier in 0..later { counters[earlier] != counters[later] }
+// Whether `order` has just the counters that were heard, and goes around the circle once.
+pub spec fn lists(order: [Counter], heard: Map<Counter, Heard>) -> Bool {
+  (every counter: Counter { order.has(counter) == heard.has(counter) })
+    and if order.first() is some(first) { are_in_order(first, order) } else { true }
+}
+
+// Whether the order is the one in which the copies were sent, wherever the probe began.
+pub spec fn is_sending_order(order: [Counter], copies: [Frame]) -> Bool {
+  every first: Counter {
+    if fit_in_span(first, copies) { are_in_order(first, order) }
   }
 }
 
@@ -93,27 +129,4 @@ pub fn in_sending_order(take counters: List<Counter>) -> List<Counter> {
   }
 
   counters[first..] + counters[..first]
-}
-
-spec fn gap_before(sorted: [Counter], index: Int) -> Int {
-  if not (0 <= index < sorted.size) { return 0 }
-  place(sorted[if index == 0 { sorted.size - 1 } else { index - 1 }], sorted[index])
-}
-
-// The gap that has `start` in it is over half of the circle, so no other is as wide.
-proof fn widest_gap_is_outside(sorted: [Counter], widest: Size, start: Counter) {
-  require widest <= sorted.size and are_in_span(start, sorted)
-  require every later in 0..sorted.size {
-    every earlier in 0..later { sorted[earlier] < sorted[later] }
-  }
-
-  require every i in 0..sorted.size { gap_before(sorted, i) <= gap_before(sorted, widest) }
-
-  claim are_in_order(start, sorted[widest..] + sorted[..widest])
-
-  if sorted.size > 1 {
-    earliest = sorted.find_where(counter => counter >= start) else 0
-    prove gap_before(sorted, earliest) > 8_388_608
-    prove widest == earliest
-  }
 }

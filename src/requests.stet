@@ -1,5 +1,7 @@
 // The list of frames to request again.
-import ./frames { Channel, Counter }
+part proofs/requests
+
+import ./frames { Channel, Counter, Frame, place }
 import ./passes { Heard }
 
 pub type Reason =
@@ -16,6 +18,36 @@ pub type Requests { pub readonly rows: List<Request> }
 
 pub fn Requests.new() -> Requests { Requests { rows: [] } }
 
+spec fn Request.reasons(self, channel: Channel, counter: Counter) -> [Reason] {
+  if @channel == channel and @first <= counter <= @last { [@reason] } else { [] }
+}
+
+// The reason of each row that asks for this frame.
+pub spec fn Requests.reasons(self, channel: Channel, counter: Counter) -> [Reason] {
+  @rows.flat_map(row => row.reasons(channel, counter))
+}
+
+// Rule 5 for one frame, given the reasons that it's requested for, and its channel's good copies.
+pub spec fn is_right(reasons: [Reason], counter: Counter, copies: [Frame]) -> Bool {
+  if passes.is_good(copies, counter) { return reasons == [] }
+  if passes.is_disputed(copies, counter) { return reasons == [:disputed] }
+  reasons.size <= 1 and reasons != [:disputed] and every first: Counter {
+    if passes.fit_in_span(first, copies) {
+      (reasons == [:missing]) == lies_between(counter, first, copies)
+    }
+  }
+}
+
+pub spec fn Requests.are_right(self, channel: Channel, copies: [Frame]) -> Bool {
+  every counter: Counter { is_right(@reasons(channel, counter), counter, copies) }
+}
+
+// Whether frames were heard on both sides of this one, if the probe began at `first`.
+spec fn lies_between(counter: Counter, first: Counter, copies: [Frame]) -> Bool {
+  (any earlier in copies { place(first, earlier.counter) < place(first, counter) })
+    and any later in copies { place(first, counter) < place(first, later.counter) }
+}
+
 // How many frames are known to lie beyond each end of what was heard on a channel.
 pub data CutEnds { frames_before: Size = 0, frames_after: Size = 0 }
 
@@ -27,6 +59,10 @@ pub fn Requests.add_channel(
   heard: Map<Counter, Heard>,
   cut: CutEnds,
 ) {
+  proved require passes.lists(order, heard)
+
+  claim @gained(old self, channel, counter => wanted(counter, order, heard, cut))
+
   first = order.first() else return
   after_last = frames.counter_after(order[order.size - 1], 1)
 
@@ -40,8 +76,19 @@ pub fn Requests.add_channel(
 
 // Requests each frame from the first in `order` to the last that's missing or disputed.
 fn Requests.add_holes(edit self, channel: Channel, order: [Counter], heard: Map<Counter, Heard>) {
+  proved require order.size > 0 and passes.lists(order, heard)
+
+  claim @gained(old self, channel, counter => hole_within(counter, order, order.size, heard))
+
   var expected = order.first() else return
-  for counter in order {
+  for index, counter in order {
+    invariant if index == 0 { expected == order[0] } else { place(order[index - 1], expected) == 1 }
+    invariant @gained(old self, channel, each => hole_within(each, order, index, heard))
+
+    prove every each: Counter {
+      if place(expected, each) < place(expected, counter) { not heard.has(each) }
+    }
+
     @add(channel, expected, frames.steps_between(expected, counter), :missing)
     if heard.get(counter) is some(:disputed) { @add(channel, counter, 1, :disputed) }
     expected = frames.counter_after(counter, 1)
@@ -50,6 +97,12 @@ fn Requests.add_holes(edit self, channel: Channel, order: [Counter], heard: Map<
 
 fn Requests.add(edit self, channel: Channel, first: Counter, count: Size, reason: Reason) {
   require count <= frames.counter_count
+
+  claim @gained(old self, channel, counter => if place(first, counter) < count {
+    [reason]
+  } else {
+    []
+  })
 
   if count == 0 { return }
   last = first + count - 1
@@ -60,6 +113,8 @@ fn Requests.add(edit self, channel: Channel, first: Counter, count: Size, reason
 }
 
 fn Requests.add_row(edit self, row: Request) {
+  claim @gained(old self, row.channel, counter => row.reasons(row.channel, counter))
+
   if edit @rows.last() is some(previous) and row.continues(previous) {
     previous.last = row.last
   } else {

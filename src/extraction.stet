@@ -19,7 +19,17 @@ pub spec fn on_channel(good_frames: [Frame], channel: Int) -> [Frame] {
   good_frames.filter(frame => frame.channel == channel)
 }
 
+// The packets that are found in the runs of one channel's undisputed frames.
+pub spec fn found_in(copies: [Frame]) -> [List<u8>] {
+  if not (0 < copies.size <= Size.max_items()) { return [] }
+  runs.packets_in(runs.split(passes.merge(copies).trusted))
+}
+
 pub fn extract(good_frames: [Frame], link: Link) -> Extraction {
+  // Each packet that's found on channels 0 to 62 is filed once, and nothing else is.
+  claim result.files.given
+    == range_list(0, 63).flat_map(channel => found_in(on_channel(good_frames, channel)))
+
   // A frame that's missing between two others is requested, and so is a disputed one. No frame is
   // requested twice, and a good one never is.
   claim every channel in 0..63 {
@@ -31,6 +41,8 @@ pub fn extract(good_frames: [Frame], link: Link) -> Extraction {
   var extraction = Extraction { files: instruments.Files(), requests: Requests(), channels: [] }
   by_channel = good_frames.group_by(frame => frame.channel)
   for channel in 0..frames.idle_channel {
+    invariant extraction.files.given
+      == range_list(0, channel).flat_map(done => found_in(on_channel(good_frames, done)))
     invariant every done in 0..channel {
       extraction.requests.are_right(done, on_channel(good_frames, done))
     }
@@ -47,7 +59,9 @@ pub fn extract(good_frames: [Frame], link: Link) -> Extraction {
 
 fn Extraction.add_channel(edit self, channel: Channel, copies: [Frame], link: Link) {
   proved require every counter: Counter { @requests.reasons(channel, counter) == [] }
+  proved require copies.size > 0
 
+  claim @files.given == old @files.given + found_in(copies)
   claim @requests.are_right(channel, copies)
   claim every other: Channel {
     every counter: Counter {
@@ -57,21 +71,9 @@ fn Extraction.add_channel(edit self, channel: Channel, copies: [Frame], link: Li
     }
   }
 
-  heard = passes.combine(copies)
-  order = passes.in_sending_order(heard.keys())
-  proof passes.is_in_sending_order(order, heard, copies)
-
-  trusted = order.filter_map(counter => {
-    if heard.get(counter) is some(:agreed(frame)) { some(frame) } else { none }
-  })
-
+  passes.Merged { heard, order, trusted } = passes.merge(copies)
   found = runs.split(trusted)
-  var stranded_bytes: Size = 0
-  for run in found {
-    stranded = deliver(run, edit @files)
-    stranded_bytes = Size.of(stranded_bytes + stranded) else panic("the runs are all in memory")
-  }
-
+  stranded_bytes = deliver_all(found, edit @files)
   @channels.push(ChannelTally { channel, frame_count: trusted.size, stranded_bytes })
 
   // Beyond the frames that were heard, only a packet that's cut shows that there were others. A
@@ -93,11 +95,29 @@ fn Extraction.add_channel(edit self, channel: Channel, copies: [Frame], link: Li
   }
 }
 
+// Files the packets of each run, and returns how many bytes are in none of them.
+fn deliver_all(found: [runs.Run], edit files: instruments.Files) -> Size {
+  claim files.given == old files.given + runs.packets_in(found)
+
+  var stranded_bytes: Size = 0
+  for index, run in found {
+    invariant files.given == old files.given + runs.packets_in(found[..index])
+
+    stranded = deliver(run, edit files)
+    stranded_bytes = Size.of(stranded_bytes + stranded) else panic("the runs are all in memory")
+  }
+
+  stranded_bytes
+}
+
 // Files the run's packets, and returns how many of its bytes are in none of them.
 fn deliver(run: runs.Run, edit files: instruments.Files) -> Size {
+  claim files.given == old files.given + run.packets().map(span => run.bytes_at(span))
+
   spans = run.packets()
   var stranded_bytes: Size = run.bytes.size
   for index, span in spans {
+    invariant files.given == old files.given + spans[..index].map(each => run.bytes_at(each))
     invariant stranded_bytes >= run.bytes.size - if index == 0 { 0 } else { spans[index - 1].end }
 
     files.add(run.bytes[span.start..span.end])

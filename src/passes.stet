@@ -130,3 +130,41 @@ pub fn in_sending_order(take counters: List<Counter>) -> List<Counter> {
 
   counters[first..] + counters[..first]
 }
+
+pub data Merged {
+  heard: Map<Counter, Heard>,
+  order: List<Counter>,  // the counters of `heard`, in sending order
+  trusted: List<Frame>,  // the frames that aren't disputed, in that order
+}
+
+// Whether `trusted` has a copy of each good frame, and no other: none that's disputed or made up.
+pub spec fn are_the_good_ones(trusted: [Frame], copies: [Frame]) -> Bool {
+  (every frame in trusted { copies.has(frame) and is_good(copies, frame.counter) })
+    and every frame in copies {
+      if is_good(copies, frame.counter) { trusted.has(frame) }
+    }
+}
+
+pub fn merge(copies: [Frame]) -> Merged {
+  claim sums_up(result.heard, copies) and lists(result.order, result.heard)
+  claim is_sending_order(result.order, copies)
+  claim are_the_good_ones(result.trusted, copies)
+  claim are_different(result.trusted.map(frame => frame.counter))
+  claim is_sending_order(result.trusted.map(frame => frame.counter), copies)
+
+  heard = combine(copies)
+  order = in_sending_order(heard.keys())
+  proof is_in_sending_order(order, heard, copies)
+
+  trusted = order.filter_map(counter => {
+    if heard.get(counter) is some(:agreed(frame)) { some(frame) } else { none }
+  })
+
+  spec counters = trusted.map(frame => frame.counter)
+  prove counters == order.filter(counter => heard.get(counter) is some(:agreed(_)))
+  prove every first: Counter {
+    if are_in_order(first, order) { are_in_order(first, counters) }
+  }
+
+  Merged { heard, order, trusted }
+}

@@ -152,6 +152,15 @@ pub fn Run.packets(self) -> List<Span> {
   found
 }
 
+pub spec fn Run.bytes_at(self, span: Span) -> [u8] {
+  if span.end <= @bytes.size { @bytes[span.start..span.end] } else { [] }
+}
+
+// Each packet that's found in the runs, in order.
+pub spec fn packets_in(found: [Run]) -> [List<u8>] {
+  found.flat_map(run => run.packets().map(span => run.bytes_at(span)))
+}
+
 spec fn Run.has_all(self, spans: [Span], starts: Set<Int>, from: Size, to: Size) -> Bool {
   every start in from..to {
     if starts.has(start) and @has_whole_packet(start) {

@@ -8,7 +8,7 @@ spec fn are_different(counters: [Counter]) -> Bool {
 }
 
 // Restates what `in_sending_order` claims, in terms of the copies that the counters came from.
-pub proof fn is_in_sending_order(order: [Counter], heard: Map<Counter, Heard>, copies: [Frame]) {
+proof fn is_in_sending_order(order: [Counter], heard: Map<Counter, Heard>, copies: [Frame]) {
   require sums_up(heard, copies) and order == in_sending_order(heard.keys())
 
   claim lists(order, heard)

@@ -2,8 +2,12 @@
 //
 // A packet is only ever taken from the bytes of a single run, and a run only accepts the frame that
 // comes next. That's why no packet is assembled across a loss.
-import ./frames { Counter, Frame }
+part proofs/runs
+
+import ./frames { Counter, Frame, place }
 import ./packets
+import ./passes
+import ./transmissions { Transmission, end_of }
 
 // Where a frame's pointer leads, and where that frame's data ends, as offsets in its run's bytes.
 pub data Foothold { start: Size, frame_end: Size } where start < frame_end
@@ -43,6 +47,10 @@ fn Run.add(edit self, frame: Frame) {
     @footholds == old @footholds
   }
 
+  claim every sent: Transmission {
+    if sent.is_sound() and sent.has(frame) and (old self).is_piece_of(sent) { @is_piece_of(sent) }
+  }
+
   @next_counter = frames.counter_after(frame.counter, 1)
   start = @bytes.size
   match frame.pointer {
@@ -61,6 +69,21 @@ pub fn split(ordered: [Frame]) -> List<Run> {
   claim result.flat_map(run => run.bytes) == ordered.flat_map(frame => packet_data(frame))
   claim every i in 1..result.size { result[i].first_counter != result[i - 1].next_counter }
 
+  // Frames that were sent make runs that are true to what was sent.
+  claim every sent: Transmission {
+    if are_from(ordered, sent) { are_pieces(result, ordered, sent) }
+  }
+
+  claim every sent: Transmission {
+    if are_from(ordered, sent) {
+      every run in result { run.is_true_to(run.starts_in(sent)) }
+    }
+  } by {
+    prove every run in result { run.is_true_to(run.starts_in(sent)) } by {
+      piece_is_true(run, sent)
+    }
+  }
+
   var found = List<Run>()
   first = ordered.first() else return found
   var run = Run(first.counter)
@@ -68,6 +91,15 @@ pub fn split(ordered: [Frame]) -> List<Run> {
     invariant found.flat_map(each => each.bytes) + run.bytes
       == ordered[..index].flat_map(each => packet_data(each))
     invariant if found.last() is some(previous) { run.first_counter != previous.next_counter }
+    invariant if index == 0 {
+      found.is_empty() and run == Run(first.counter)
+    } else {
+      place(ordered[index - 1].counter, run.next_counter) == 1
+    }
+
+    invariant every sent: Transmission {
+      if are_from(ordered, sent) { are_pieces(found + [run], ordered[..index], sent) }
+    }
 
     if frame.counter != run.next_counter { found.push(replace(edit run, Run(frame.counter))) }
     run.add(frame)
@@ -77,9 +109,14 @@ pub fn split(ordered: [Frame]) -> List<Run> {
   found
 }
 
+// Where a stream's packets begin, as seen from a run whose first byte is at `origin` in it.
+spec data Starts { in_stream: List<Int>, origin: Int }
+
+spec fn Starts.has(self, at: Int) -> Bool { @in_stream.has(@origin + at) }
+
 // Whether the run is a true piece of a stream whose packets begin at `starts`: its headers give the
 // distance from each start to the next, and its pointers lead to each frame's first start.
-spec fn Run.is_true_to(self, starts: Set<Int>) -> Bool {
+spec fn Run.is_true_to(self, starts: Starts) -> Bool {
   (every foothold in @footholds { starts.has(foothold.start) }) and every start in 0..@bytes.size {
     if starts.has(start) {
       @header_is_true_to(starts, start)
@@ -88,7 +125,7 @@ spec fn Run.is_true_to(self, starts: Set<Int>) -> Bool {
   }
 }
 
-spec fn Run.header_is_true_to(self, starts: Set<Int>, start: Size) -> Bool {
+spec fn Run.header_is_true_to(self, starts: Starts, start: Size) -> Bool {
   match packets.header_at(@bytes, start) {
     :sized(size) => starts.has(start + size)
       and every at in start + 1..start + size { not starts.has(at) }
@@ -122,13 +159,13 @@ pub fn Run.packets(self) -> List<Span> {
   claim are_in_order(result)
 
   // If the frames hold what was sent, these are exactly the packets that lie wholly in them.
-  claim every starts: Set<Int> {
+  claim every starts: Starts {
     if @is_true_to(starts) {
       every span in result { starts.has(span.start) }
     }
   }
 
-  claim every starts: Set<Int> {
+  claim every starts: Starts {
     if @is_true_to(starts) {
       every start in 0..@bytes.size {
         if starts.has(start) and @has_whole_packet(start) {
@@ -142,7 +179,7 @@ pub fn Run.packets(self) -> List<Span> {
   for index in 0..@footholds.size {
     invariant every span in found { @is_packet(span) and span.end <= @start_of(index) }
 
-    invariant every starts: Set<Int> {
+    invariant every starts: Starts {
       if @is_true_to(starts) { @has_all(found, starts, 0, @start_of(index)) }
     }
 
@@ -161,7 +198,7 @@ pub spec fn packets_in(found: [Run]) -> [List<u8>] {
   found.flat_map(run => run.packets().map(span => run.bytes_at(span)))
 }
 
-spec fn Run.has_all(self, spans: [Span], starts: Set<Int>, from: Size, to: Size) -> Bool {
+spec fn Run.has_all(self, spans: [Span], starts: Starts, from: Size, to: Size) -> Bool {
   every start in from..to {
     if starts.has(start) and @has_whole_packet(start) {
       any span in spans { span.start == start }
@@ -183,13 +220,13 @@ fn Run.packets_from(self, index: Size) -> List<Span> {
   }
 
   claim are_in_order(result)
-  claim every starts: Set<Int> {
+  claim every starts: Starts {
     if @is_true_to(starts) {
       every span in result { starts.has(span.start) }
     }
   }
 
-  claim every starts: Set<Int> {
+  claim every starts: Starts {
     if @is_true_to(starts) {
       @has_all(result, starts, @start_of(index), @start_of(index + 1))
     }
@@ -199,13 +236,13 @@ fn Run.packets_from(self, index: Size) -> List<Span> {
   next_start = @start_of(index + 1)
   var found = List<Span>(), start = foothold.start
   while start < foothold.frame_end and packets.header_at(@bytes, start) is :sized(size) {
-    invariant every starts: Set<Int> {
+    invariant every starts: Starts {
       if @is_true_to(starts) {
         starts.has(start) and every span in found { starts.has(span.start) }
       }
     }
 
-    invariant every starts: Set<Int> {
+    invariant every starts: Starts {
       if @is_true_to(starts) { @has_all(found, starts, foothold.start, start) }
     }
 

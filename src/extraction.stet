@@ -6,6 +6,7 @@ import ./packets
 import ./passes
 import ./requests { CutEnds, Requests }
 import ./runs
+import ./transmissions { Transmission }
 
 pub data ChannelTally {
   channel: Channel,
@@ -25,10 +26,21 @@ pub spec fn found_in(copies: [Frame]) -> [List<u8>] {
   runs.packets_in(runs.split(passes.merge(copies).trusted))
 }
 
+// Rules 1 to 3 for one channel: whatever the probe sent, the packets that are found are just those
+// that lie wholly in good frames, each once and in order.
+pub spec fn finds_just_survivors(copies: [Frame]) -> Bool {
+  opaque
+  every sent: Transmission {
+    if sent.explains(copies) { found_in(copies) == sent.survivors(copies) }
+  }
+}
+
 pub fn extract(good_frames: [Frame], link: Link) -> Extraction {
   // Each packet that's found on channels 0 to 62 is filed once, and nothing else is.
   claim result.files.given
     == range_list(0, 63).flat_map(channel => found_in(on_channel(good_frames, channel)))
+
+  claim every channel in 0..63 { finds_just_survivors(on_channel(good_frames, channel)) }
 
   // A frame that's missing between two others is requested, and so is a disputed one. No frame is
   // requested twice, and a good one never is.
@@ -43,6 +55,7 @@ pub fn extract(good_frames: [Frame], link: Link) -> Extraction {
   for channel in 0..frames.idle_channel {
     invariant extraction.files.given
       == range_list(0, channel).flat_map(done => found_in(on_channel(good_frames, done)))
+    invariant every done in 0..channel { finds_just_survivors(on_channel(good_frames, done)) }
     invariant every done in 0..channel {
       extraction.requests.are_right(done, on_channel(good_frames, done))
     }
@@ -51,6 +64,7 @@ pub fn extract(good_frames: [Frame], link: Link) -> Extraction {
       every counter: Counter { extraction.requests.reasons(later, counter) == [] }
     }
 
+    prove finds_just_survivors([]) by { runs.nothing_survives_unheard() }
     if by_channel.get(channel) is some(copies) { extraction.add_channel(channel, copies, link) }
   }
 
@@ -62,6 +76,7 @@ fn Extraction.add_channel(edit self, channel: Channel, copies: [Frame], link: Li
   proved require copies.size > 0
 
   claim @files.given == old @files.given + found_in(copies)
+  claim finds_just_survivors(copies)
   claim @requests.are_right(channel, copies)
   claim every other: Channel {
     every counter: Counter {
@@ -74,6 +89,12 @@ fn Extraction.add_channel(edit self, channel: Channel, copies: [Frame], link: Li
   passes.Merged { heard, order, trusted } = passes.merge(copies)
   found = runs.split(trusted)
   stranded_bytes = deliver_all(found, edit @files)
+  prove every sent: Transmission {
+    if sent.explains(copies) { runs.packets_in(found) == sent.survivors(copies) }
+  } by {
+    runs.finds_the_survivors(found, trusted, copies, sent)
+  }
+
   @channels.push(ChannelTally { channel, frame_count: trusted.size, stranded_bytes })
 
   // Beyond the frames that were heard, only a packet that's cut shows that there were others. A
@@ -98,10 +119,12 @@ fn Extraction.add_channel(edit self, channel: Channel, copies: [Frame], link: Li
 // Files the packets of each run, and returns how many bytes are in none of them.
 fn deliver_all(found: [runs.Run], edit files: instruments.Files) -> Size {
   claim files.given == old files.given + runs.packets_in(found)
+  claim every run in found { run.packets() returns _ }
 
   var stranded_bytes: Size = 0
   for index, run in found {
     invariant files.given == old files.given + runs.packets_in(found[..index])
+    invariant every done in found[..index] { done.packets() returns _ }
 
     stranded = deliver(run, edit files)
     stranded_bytes = Size.of(stranded_bytes + stranded) else panic("the runs are all in memory")
@@ -112,6 +135,7 @@ fn deliver_all(found: [runs.Run], edit files: instruments.Files) -> Size {
 
 // Files the run's packets, and returns how many of its bytes are in none of them.
 fn deliver(run: runs.Run, edit files: instruments.Files) -> Size {
+  claim run.packets() returns _
   claim files.given == old files.given + run.packets().map(span => run.bytes_at(span))
 
   spans = run.packets()

@@ -2,12 +2,12 @@
 //
 // A packet is only ever taken from the bytes of a single run, and a run only accepts the frame that
 // comes next. That's why no packet is assembled across a loss.
-part proofs/runs
+part proofs/runs, proofs/survivors
 
 import ./frames { Counter, Frame, place }
 import ./packets
 import ./passes
-import ./transmissions { Transmission, end_of }
+import ./transmissions { Transmission, end_of, packet_at }
 
 // Where a frame's pointer leads, and where that frame's data ends, as offsets in its run's bytes.
 pub data Foothold { start: Size, frame_end: Size } where start < frame_end

@@ -1,6 +1,7 @@
 // What a probe sent on one channel. No code uses this: it's what the claims compare `build` and
 // `extract` with, so it's written from the formats, and calls none of their code.
 import ./frames { Counter, Frame, place }
+import ./passes
 
 pub spec data Transmission {
   bytes: List<u8>,  // the packets, end to end
@@ -54,4 +55,37 @@ pub spec fn Transmission.has(self, frame: Frame) -> Bool {
     :no_start => frame.data == @bytes[from..to] and not any start in @starts { from <= start < to }
     :idle => from == to
   }
+}
+
+// Whether the stations' copies could have come from this transmission, however many were lost or
+// repeated. A disputed frame's copies may hold anything.
+pub spec fn Transmission.explains(self, copies: [Frame]) -> Bool {
+  @is_sound()
+    and passes.fit_in_span(@first, copies)
+    and every frame in copies { passes.is_disputed(copies, frame.counter) or @has(frame) }
+}
+
+pub spec fn Transmission.frame_is_good(self, index: Int, copies: [Frame]) -> Bool {
+  any frame in copies {
+    place(@first, frame.counter) == index and passes.is_good(copies, frame.counter)
+  }
+}
+
+// Whether each frame is good, from the one with the packet's first byte to the one with its last.
+pub spec fn Transmission.survives(self, start: Int, copies: [Frame]) -> Bool {
+  every index in 0..@frame_count() {
+    if start < @cut(index + 1) and @cut(index) < end_of(@bytes, start) {
+      @frame_is_good(index, copies)
+    }
+  }
+}
+
+pub spec fn packet_at(bytes: [u8], start: Int) -> [u8] {
+  end = end_of(bytes, start)
+  if 0 <= start <= end <= bytes.size { bytes[start..end] } else { [] }
+}
+
+// The packets that lie wholly in good frames, in the order in which they were sent.
+pub spec fn Transmission.survivors(self, copies: [Frame]) -> [List<u8>] {
+  @starts.filter(start => @survives(start, copies)).map(start => packet_at(@bytes, start))
 }

@@ -73,12 +73,44 @@ pub fn steps_between(from: Counter, to: Counter) -> Size {
 
 fn checksum(bytes: [u8]) -> u16 { u16.wrap(ccitt.update_raw(0xffff, bytes)) }
 
+// Whether a good frame with these contents has its marker at `at`, by the layout above.
+pub spec fn Link.spells(self, recording: [u8], at: Int, frame: Frame) -> Bool {
+  opaque
+  0 <= at <= recording.size - 4 - @frame_size
+    and @is_layout(recording[at..at + 4 + @frame_size], frame)
+}
+
+spec fn Link.is_layout(self, bytes: [u8], frame: Frame) -> Bool {
+  if bytes.size != 4 + @frame_size { return false }
+  end = bytes.size - 2
+  bytes[..4] == [0x1a, 0xcf, 0xfc, 0x1d]
+    and Int(bytes[4]) * 256 + bytes[5] == 16_384 + @spacecraft * 64 + frame.channel
+    and Int(bytes[6]) * 65_536 + Int(bytes[7]) * 256 + bytes[8] == frame.counter
+    and Int(bytes[10]) % 8 * 256 + bytes[11] == code_of(frame.pointer)
+    and bytes[12..end] == frame.data
+    and Int(bytes[end]) * 256 + bytes[end + 1] == checksum(bytes[4..end])
+}
+
+spec fn code_of(pointer: Pointer) -> Int {
+  match pointer {
+    :first_packet(offset) => offset
+    :no_start => 2047
+    :idle => 2046
+  }
+}
+
 // Appends the marker and the frame.
 pub fn Link.write(self, frame: Frame, edit recording: List<u8>) {
   require frame.data.size == @data_size()
 
+  claim recording.size == old recording.size + @recorded_size()
+    and (old recording).is_prefix_of(recording)
+  claim @spells(recording, old recording.size, frame)
+
   recording.extend(marker)
   start = recording.size
+  prove (version << 14 | @spacecraft << 6 | frame.channel)
+    == 16_384 + @spacecraft * 64 + frame.channel by bits
   recording.put_be16(u16(version << 14 | @spacecraft << 6 | frame.channel))
   recording.put_be32(u32(frame.counter << 8))
   recording.put_be16(match frame.pointer {
@@ -87,13 +119,32 @@ pub fn Link.write(self, frame: Frame, edit recording: List<u8>) {
     :idle => idle_code
   })
 
+  prove Int(recording[start]) * 256 + recording[start + 1]
+    == 16_384 + @spacecraft * 64 + frame.channel
+  prove Int(recording[start + 2]) * 65_536 + Int(recording[start + 3]) * 256 + recording[start + 4]
+    == frame.counter
+  prove Int(recording[start + 6]) % 8 * 256 + recording[start + 7] == code_of(frame.pointer)
+
   recording.extend(frame.data)
+  spec covered = recording[start..]
   recording.put_be16(checksum(recording[start..]))
+
+  spec written = recording[start - 4..]
+  prove written[4..written.size - 2] == covered
+  prove written[..4] == [0x1a, 0xcf, 0xfc, 0x1d]
+  prove written[12..written.size - 2] == frame.data
+  prove Int(written[written.size - 2]) * 256 + written[written.size - 1] == checksum(covered)
+  prove @is_layout(written, frame)
 }
 
 // Returns the frame whose marker is at the start of `bytes`, if it's a good one: whole, from this
 // spacecraft, and with the right checksum and a pointer that's possible.
 pub fn Link.read(self, bytes: [u8]) -> Frame? {
+  claim if result is some(frame) { @spells(bytes, 0, frame) }
+  claim every frame: Frame {
+    if @spells(bytes, 0, frame) { result == frame }
+  }
+
   if not bytes.starts_with(marker) { return none }
   frame = try bytes.slice(marker.size, @recorded_size())
   identifier = Int(frame.load_be16(0))

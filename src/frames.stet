@@ -80,6 +80,12 @@ pub spec fn Link.spells(self, recording: [u8], at: Int, frame: Frame) -> Bool {
     and @is_layout(recording[at..at + 4 + @frame_size], frame)
 }
 
+// Whether the recording is just these frames, end to end.
+pub spec fn Link.spells_all(self, recording: [u8], sent: [Frame]) -> Bool {
+  recording.size == sent.size * (4 + @frame_size)
+    and every index, frame in sent { @spells(recording, index * (4 + @frame_size), frame) }
+}
+
 spec fn Link.is_layout(self, bytes: [u8], frame: Frame) -> Bool {
   if bytes.size != 4 + @frame_size { return false }
   end = bytes.size - 2
@@ -165,5 +171,21 @@ pub fn Link.read(self, bytes: [u8]) -> Frame? {
     counter: Int(frame.load_be32(2) >> 8),
     pointer,
     data: frame[header_size..data_end],
+  }
+}
+
+// Restates what `read` claims, for a frame that's anywhere in a recording.
+pub proof fn Link.spells_from(self, recording: [u8], at: Size) {
+  require at <= recording.size
+
+  claim every frame: Frame {
+    @spells(recording[at..], 0, frame) == @spells(recording, at, frame)
+  }
+}
+
+pub proof fn Link.begins_with_marker(self, recording: [u8], at: Int, frame: Frame) {
+  about Link.spells
+  claim if @spells(recording, at, frame) {
+    appears_at(recording, marker, at) and at + @recorded_size() <= recording.size
   }
 }

@@ -1,20 +1,40 @@
 // The probe's side: pours each channel's packets into frames.
 import ./frames { Counter, Frame, Link, Pointer }
 import ./packets
+import ./transmissions { are_packets, packet_at }
 
 pub type DataChannel = Int where 0 <= it < frames.idle_channel
 
 // One channel's packets, end to end.
 pub type Stream { bytes: List<u8>, starts: List<Size> }
+  claim are_packets(@bytes, @starts)
+
+pub spec fn Stream.packets(self) -> [List<u8>] { @starts.map(start => packet_at(@bytes, start)) }
 
 pub fn Stream.new() -> Stream { Stream { bytes: [], starts: [] } }
 
 // Adds the packets that a file holds, or fails and adds none.
 pub fn Stream.add_file(edit self, file: [u8]) {
-  for packet in packets.split(file) { @add(packet) }
+  claim if succeeds { @packets() == (old self).packets() + packets.split(file) }
+  claim if succeeds { @bytes == old @bytes + file }
+  claim if fails { self == old self }
+
+  found = packets.split(file)
+  for index, packet in found {
+    invariant @packets() == (old self).packets() + found[..index]
+    invariant @bytes == old @bytes + found[..index].flat_map(each => each)
+
+    @add(packet)
+  }
 }
 
 fn Stream.add(edit self, packet: [u8]) {
+  proved require packets.is_whole(packet)
+
+  claim @bytes == old @bytes + packet and @starts == old @starts + [old @bytes.size]
+  claim @packets() == (old self).packets() + [packet]
+
+  proof transmissions.one_more_packet(@bytes, @starts, packet)
   @starts.push(@bytes.size)
   @bytes.extend(packet)
 }

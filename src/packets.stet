@@ -5,6 +5,7 @@
 //   11 bits  the instrument (APID), or all ones for idle fill
 //   16 bits  sequence flags and count
 //   16 bits  the size of the data, less one
+import ./transmissions { are_packets, end_of }
 
 const header_size = 6
 pub const min_size = header_size + 1
@@ -62,10 +63,27 @@ BadPacket is Shown {
   }
 }
 
+pub spec fn is_whole(packet: [u8]) -> Bool { packet.size == end_of(packet, 0) and packet[0] < 32 }
+
 // Splits a file that holds whole packets, one after another.
 pub fn split(file: [u8]) -> List<[u8]> {
+  claim if succeeds {
+    result.flat_map(packet => packet) == file and every packet in result { is_whole(packet) }
+  }
+
+  // No such file is refused.
+  claim every starts: List<Int> {
+    if are_packets(file, starts) { succeeds }
+  }
+
   var packets = List<[u8]>(), at: Size = 0
   while at < file.size {
+    invariant at <= file.size and packets.flat_map(packet => packet) == file[..at]
+    invariant every packet in packets { is_whole(packet) }
+    invariant every starts: List<Int> {
+      if are_packets(file, starts) { at == (starts.get(packets.size) else file.size) }
+    }
+
     match header_at(file, at) {
       :sized(size) if size <= file.size - at => {
         packets.push(file[at..at + size])

@@ -189,3 +189,16 @@ pub proof fn Link.begins_with_marker(self, recording: [u8], at: Int, frame: Fram
     appears_at(recording, marker, at) and at + @recorded_size() <= recording.size
   }
 }
+
+pub proof fn Link.one_more_frame(self, before: [u8], after: [u8], sent: [Frame], frame: Frame) {
+  require @spells_all(before, sent) and before.is_prefix_of(after)
+  require after.size == before.size + @recorded_size() and @spells(after, before.size, frame)
+
+  claim @spells_all(after, sent + [frame])
+
+  prove every at in 0..before.size {
+    every each in sent {
+      if @spells(before, at, each) { @spells(after, at, each) }
+    }
+  }
+}

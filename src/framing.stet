@@ -1,7 +1,9 @@
 // The probe's side: pours each channel's packets into frames.
-import ./frames { Counter, Frame, Link, Pointer }
+part proofs/framing
+
+import ./frames { Counter, Frame, Link, Pointer, place }
 import ./packets
-import ./transmissions { are_packets, packet_at }
+import ./transmissions { Transmission, are_packets, packet_at }
 
 pub type DataChannel = Int where 0 <= it < frames.idle_channel
 
@@ -48,12 +50,35 @@ fn fill_size(stream_size: Size, link: Link) -> packets.PacketSize? {
   (stream_size + packets.min_size).round_up(link.data_size()) - stream_size
 }
 
+// What goes out for this stream: its packets and any fill, cut into frames of the link's size.
+pub spec fn Stream.as_sent(self, link: Link, first: Counter) -> Transmission {
+  fill = fill_size(@bytes.size, link)
+  bytes = if fill is some(size) { @bytes + packets.idle_bytes(size) } else { @bytes }
+  Transmission {
+    bytes,
+    starts: if fill is none { @starts } else { @starts + [@bytes.size] },
+    first,
+    cuts: range_list(0, bytes.size / link.data_size() + 1).map(index => index * link.data_size()),
+  }
+}
+
 fn Stream.fill(edit self, link: Link) {
+  claim @bytes.size % link.data_size() == 0
+  claim every first: Counter { @as_sent(link, first) == (old self).as_sent(link, first) }
+
   if fill_size(@bytes.size, link) is some(size) { @add(packets.idle(size)) }
 }
 
 // Returns the pointer of the frame that has the stream's bytes from `from` up to `to`.
 fn Stream.pointer(self, from: Size, to: Size) -> Pointer {
+  claim match result {
+    :first_packet(offset) => from + offset < to
+      and @starts.has(from + offset)
+      and not any start in @starts { from <= start < from + offset }
+    :no_start => not any start in @starts { from <= start < to }
+    :idle => false
+  }
+
   if @starts.get(@starts.partition_point(start => start < from)) is some(start) and start < to {
     :first_packet(start - from)
   } else {
@@ -70,26 +95,111 @@ TooManyFrames is Shown {
   }
 }
 
+// Whether the frames are all those that go out for the streams, and no others.
+pub spec fn are_sent_for(
+  sent: [Frame],
+  streams: Map<DataChannel, Stream>,
+  link: Link,
+  first: Counter,
+) -> Bool {
+  all_belong(sent, streams, link, first) and every channel, stream in streams {
+    stream.as_sent(link, first).is_sound()
+      and has_first(sent, channel, stream.as_sent(link, first).frame_count(), first)
+  }
+}
+
+spec fn all_belong(
+  sent: [Frame],
+  streams: Map<DataChannel, Stream>,
+  link: Link,
+  first: Counter,
+) -> Bool {
+  every frame in sent {
+    frame.channel < 63
+      and frame.pointer is not :idle
+      and streams.get(frame.channel) is some(stream)
+      and stream.as_sent(link, first).has(frame)
+  }
+}
+
+// Whether the channel's first `count` frames are among those sent.
+spec fn has_first(sent: [Frame], channel: Int, count: Int, first: Counter) -> Bool {
+  every index in 0..count {
+    any frame in sent {
+      frame.channel == channel and place(first, frame.counter) == index
+    }
+  }
+}
+
 // Returns a recording in which the channels take turns, a frame at a time.
 pub fn build(take streams: Map<DataChannel, Stream>, link: Link, first: Counter) -> List<u8> {
-  data_size = link.data_size()
+  claim if succeeds {
+    any sent: List<Frame> {
+      link.spells_all(result, sent) and are_sent_for(sent, old streams, link, first)
+    }
+  }
+
+  claim fails
+    == any _, stream in old streams { stream.as_sent(link, first).frame_count() > 8_388_608 }
+
   var turn_count = 0
   for channel, edit stream in streams {
     stream.fill(link)
-    frame_count = stream.bytes.size / data_size
+    frame_count = stream.bytes.size / link.data_size()
     if frame_count > frames.max_span { fail TooManyFrames { channel } }
     turn_count = max(turn_count, frame_count)
   }
 
+  pour(streams, turn_count, link, first)
+}
+
+fn pour(
+  streams: Map<DataChannel, Stream>,
+  turn_count: Int,
+  link: Link,
+  first: Counter,
+) -> List<u8> {
+  require 0 <= turn_count <= frames.max_span
+  proved require every _, stream in streams { stream.fits(turn_count, link) }
+
+  claim any sent: List<Frame> {
+    link.spells_all(result, sent) and are_sent_for(sent, streams, link, first)
+  }
+
+  data_size = link.data_size()
   var recording = List<u8>()
+  spec var sent = List<Frame>()
   for turn in 0..turn_count {
+    invariant link.spells_all(recording, sent) and all_belong(sent, streams, link, first)
+    invariant every channel, stream in streams {
+      has_first(sent, channel, min(turn, stream.bytes.size / data_size), first)
+    }
+
     counter = frames.counter_after(first, turn)
     from = turn * data_size
     for channel, stream in streams {
+      invariant link.spells_all(recording, sent) and all_belong(sent, streams, link, first)
+      invariant every other, each in streams {
+        has_first(
+          sent,
+          other,
+          min(if _rest.has(other) { turn } else { turn + 1 }, each.bytes.size / data_size),
+          first,
+        )
+      }
+
       data = stream.bytes.slice(from, from + data_size) else continue
-      pointer = stream.pointer(from, from + data_size)
-      link.write(Frame { channel, counter, pointer, data }, edit recording)
+      frame = Frame { channel, counter, pointer: stream.pointer(from, from + data_size), data }
+      prove stream.as_sent(link, first).has(frame)
+      spec before = recording
+      link.write(frame, edit recording)
+      proof link.one_more_frame(before, recording, sent, frame)
+      spec sent = sent + [frame]
     }
+  }
+
+  prove every _, stream in streams { stream.as_sent(link, first).is_sound() } by {
+    filled_is_sound(stream, turn_count, link, first)
   }
 
   recording

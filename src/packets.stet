@@ -40,9 +40,15 @@ pub fn instrument_of(packet: [u8]) -> Instrument? {
   Instrument.of(Int(packet.load_be16(0) & idle_id))
 }
 
+pub spec fn idle_bytes(size: PacketSize) -> [u8] {
+  [0x07, 0xff, 0xc0, 0x00, u8((size - 7) / 256), u8((size - 7) % 256)]
+    + repeated_byte(0x55, size - 6)
+}
+
 pub fn idle(size: PacketSize) -> List<u8> {
   claim result.size == size and header_at(result, 0) == :sized(size)
   claim instrument_of(result) is none
+  claim result == idle_bytes(size)
 
   var packet = List.filled(size, idle_byte)
   packet.store_be16(0, idle_id)

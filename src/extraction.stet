@@ -22,6 +22,7 @@ pub spec fn on_channel(good_frames: [Frame], channel: Int) -> [Frame] {
 
 // The packets that are found in the runs of one channel's undisputed frames.
 pub spec fn found_in(copies: [Frame]) -> [List<u8>] {
+  opaque
   if not (0 < copies.size <= Size.max_items()) { return [] }
   runs.packets_in(runs.split(passes.merge(copies).trusted))
 }
@@ -65,6 +66,8 @@ pub fn extract(good_frames: [Frame], link: Link) -> Extraction {
     }
 
     prove finds_just_survivors([]) by { runs.nothing_survives_unheard() }
+    prove identical(by_channel.get(channel) else [], on_channel(good_frames, channel))
+    prove found_in([]) == []
     if by_channel.get(channel) is some(copies) { extraction.add_channel(channel, copies, link) }
   }
 

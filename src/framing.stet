@@ -2,7 +2,8 @@
 part proofs/framing
 
 import ./frames { Counter, Frame, Link, Pointer, place }
-import ./packets
+import ./instruments { share }
+import ./packets { Instrument }
 import ./transmissions { Transmission, are_packets, packet_at }
 
 pub type DataChannel = Int where 0 <= it < frames.idle_channel

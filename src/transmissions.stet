@@ -85,6 +85,10 @@ pub spec fn packet_at(bytes: [u8], start: Int) -> [u8] {
   if 0 <= start <= end <= bytes.size { bytes[start..end] } else { [] }
 }
 
+pub spec fn Transmission.packets(self) -> [List<u8>] {
+  @starts.map(start => packet_at(@bytes, start))
+}
+
 // The packets that lie wholly in good frames, in the order in which they were sent.
 pub spec fn Transmission.survivors(self, copies: [Frame]) -> [List<u8>] {
   @starts.filter(start => @survives(start, copies)).map(start => packet_at(@bytes, start))

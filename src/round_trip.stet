@@ -1,0 +1,129 @@
+// Joins the claims on `build` to those on `extract`. This file holds only proofs.
+import ./extraction { extract, found_in, on_channel }
+import ./frames { Counter, Frame, Link }
+import ./framing { DataChannel, Stream, are_sent_for, build }
+import ./instruments { share }
+import ./packets { Instrument }
+import ./recordings { scan }
+import ./transmissions { Transmission }
+
+type Streams = Map<DataChannel, Stream>
+
+spec fn packets_on(streams: Streams, channel: Int) -> [List<u8>] {
+  if 0 <= channel < 63 and streams.get(channel) is some(stream) { stream.packets() } else { [] }
+}
+
+// Rule 6: each instrument's file has just its packets from the streams, byte for byte, by channel
+// and then in order.
+pub proof fn what_is_built_comes_back(
+  streams: Streams,
+  link: Link,
+  first: Counter,
+  recording: List<u8>,
+  instrument: Instrument,
+) {
+  require build(streams, link, first) returns built and built == recording
+  require scan(recording, link) returns _
+    and extract(scan(recording, link).good_frames, link) returns _
+
+  claim extract(scan(recording, link).good_frames, link).files.contents(instrument)
+    == range_list(0, 63).flat_map(channel => share(packets_on(streams, channel), instrument))
+
+  heard = scan(recording, link).good_frames
+  results = extract(heard, link)
+  prove results.files.given
+    == range_list(0, 63).flat_map(channel => found_in(on_channel(heard, channel)))
+  prove every channel in 0..63 { extraction.finds_just_survivors(on_channel(heard, channel)) }
+  prove are_sent_for(heard, streams, link, first)
+  prove every channel in 0..63 {
+    share(found_in(on_channel(heard, channel)), instrument)
+      == share(packets_on(streams, channel), instrument)
+  } by {
+    channel_comes_back(heard, streams, link, first, channel, instrument)
+  }
+
+  share_by_channel(heard, streams, 63, instrument)
+}
+
+// However many of the frames from `build` are lost, repeated or reordered, the rest meet the
+// condition of the claims on `extract`.
+pub proof fn built_frames_are_explained(
+  heard: [Frame],
+  sent: [Frame],
+  streams: Streams,
+  link: Link,
+  first: Counter,
+  channel: DataChannel,
+) {
+  require are_sent_for(sent, streams, link, first) and streams.has(channel)
+  require every frame in heard { sent.has(frame) }
+
+  claim streams[channel].as_sent(link, first).explains(on_channel(heard, channel))
+
+  prove every frame in on_channel(heard, channel) {
+    streams[channel].as_sent(link, first).has(frame)
+  }
+}
+
+proof fn channel_comes_back(
+  heard: [Frame],
+  streams: Streams,
+  link: Link,
+  first: Counter,
+  channel: DataChannel,
+  instrument: Instrument,
+) {
+  require are_sent_for(heard, streams, link, first)
+    and extraction.finds_just_survivors(on_channel(heard, channel))
+
+  claim share(found_in(on_channel(heard, channel)), instrument)
+    == share(packets_on(streams, channel), instrument)
+
+  copies = on_channel(heard, channel)
+  if streams.get(channel) is some(stream) {
+    sent = stream.as_sent(link, first)
+    built_frames_are_explained(heard, heard, streams, link, first, channel)
+    prove found_in(copies) == sent.survivors(copies)
+    prove every frame in copies {
+      sent.has(frame) and frame.channel == channel and frame.pointer is not :idle
+    }
+
+    prove every one in copies {
+      every other in copies {
+        if one.counter == other.counter { one == other }
+      }
+    } by {
+      frame_is_unique(sent, one, other)
+    }
+
+    prove every index in 0..sent.frame_count() { sent.frame_is_good(index, copies) }
+    filter_all(sent.starts, start => sent.survives(start, copies))
+    framing.fill_has_no_share(stream, link, first, instrument)
+  } else {
+    prove copies == []
+  }
+}
+
+proof fn frame_is_unique(sent: Transmission, one: Frame, other: Frame) {
+  require sent.has(one)
+    and sent.has(other)
+    and one.channel == other.channel
+    and one.counter == other.counter
+  require one.pointer is not :idle and other.pointer is not :idle
+
+  claim one == other
+}
+
+proof fn share_by_channel(heard: [Frame], streams: Streams, count: Size, instrument: Instrument) {
+  require every channel in 0..count {
+    share(found_in(on_channel(heard, channel)), instrument)
+      == share(packets_on(streams, channel), instrument)
+  }
+
+  claim share(
+    range_list(0, count).flat_map(channel => found_in(on_channel(heard, channel))),
+    instrument,
+  ) == range_list(0, count).flat_map(channel => share(packets_on(streams, channel), instrument))
+
+  if count > 0 { share_by_channel(heard, streams, count - 1, instrument) }
+}

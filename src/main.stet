@@ -14,6 +14,18 @@ import ./framing
 import ./instruments
 import ./recordings
 
+// The only ways to change a file are two that save all or nothing.
+claim never uses files except [
+  files.read,
+  io.save_or_print,
+  file_trees.save_tree_with,
+  file_trees.TreeWriter.add_file,
+]
+
+// `build` is the only user of the one that can replace a file.
+claim never uses io.save_or_print except [build]
+claim before file_trees.save_tree_with(_, options, _) { not options.replace_target }
+
 // Builds a probe's frames, and recovers instrument packets from recordings of them.
 data Options {
   frame_size: frames.FrameSize = 1115,  // the bytes in a frame, not counting its marker
@@ -50,6 +62,13 @@ fn read_input(file: cli.File) -> List<u8> {
 }
 
 fn build(options: Build, link: Link) {
+  // Nothing is saved until each input has been found to be some other file.
+  claim before io.save_or_print(target, _) {
+    target is some(path) and every (_, source) in options.sources {
+      io.is_same_file(source.path(), path) returned false
+    }
+  }
+
   out = options.out.path()
   var streams = Map<framing.DataChannel, framing.Stream>()
   for (channel, file) in options.sources {
@@ -73,6 +92,20 @@ fn build(options: Build, link: Link) {
 
 // Returns whether there's no sign of a loss.
 fn extract(files: [cli.File], out: Path, link: Link) -> Bool {
+  // No recording's good frames are left out, and the results that are judged are those saved.
+  claim before extraction.extract(heard, _) {
+    recordings.scan.calls.size == files.size
+      and (every recordings.scan(_, _) returned scan {
+        every frame in scan.good_frames { heard.has(frame) }
+      })
+  }
+
+  claim if succeeds {
+    last extraction.extract returned results
+      and result == results.is_complete()
+      and any save_results(saved, _) returned _ { identical(saved, results) }
+  }
+
   contents = files.map(file => read_input(file))
   var good_frames = List<Frame>(), summary = ""
   for index, file in files {

@@ -43,6 +43,9 @@ test "build refuses bad input, and writes nothing" with scenarios {
     write_file("cut", camera()[..20])
     expect run_command("build -c 0=cut -o pass")
       == refusal("cut: the packet at byte 7 is cut short")
+    write_file("text", "not a packet")
+    expect run_command("build -c 0=text -o pass")
+      == refusal("text: there's no space packet at byte 0")
     expect run_command("build -c 0=x -o pass") == refusal(`"x": no such file or folder`)
     expect run_command("build -c 63=camera -o pass").exit_code == 2
     expect run_command("build -c 0=camera -o pass --frame-size 10").exit_code == 2
@@ -54,6 +57,9 @@ test "build refuses bad input, and writes nothing" with scenarios {
 test "build doesn't overwrite an input" with scenarios {
   with_tool(() => {
     expect run_command("build -c 0=camera -o ./camera")
+      == refusal("camera is both an input and the output")
+
+    expect run_command("build -c 0=magnetometer -c 1=camera -o camera")
       == refusal("camera is both an input and the output")
 
     expect contents("camera") == camera()
@@ -125,6 +131,25 @@ test "two stations' passes fill each other's holes" with scenarios {
       == 0
     expect contents("out/instrument-0042.pkt") == camera()
     expect contents("out/instrument-0007.pkt") == magnetometer()
+  })
+}
+
+test "a disputed frame is requested, until the recording with the wrong copy is left out"
+    with scenarios {
+  with_tool(() => {
+    write_file("east", sent())
+    write_file("west", sent())
+    var altered = camera()
+    altered[15] = 'x'
+    write_file("camera", altered)
+    write_file("wrong", sent())
+
+    expect run_command("extract east west wrong -o out --frame-size 20").exit_code == 1
+    expect contents("out/instrument-0042.pkt") == camera()[..7] + camera()[33..]
+    expect read_file("out/requests.csv") == "channel,first,last,reason\n0,1,1,disputed\n"
+
+    expect run_command("extract east west -o again --frame-size 20").exit_code == 0
+    expect contents("again/instrument-0042.pkt") == camera()
   })
 }
 

@@ -127,7 +127,6 @@ fn deliver_all(found: [runs.Run], edit files: instruments.Files) -> Size {
   var stranded_bytes: Size = 0
   for index, run in found {
     invariant files.given == old files.given + runs.packets_in(found[..index])
-    invariant every done in found[..index] { done.packets() returns _ }
 
     stranded = deliver(run, edit files)
     stranded_bytes = Size.of(stranded_bytes + stranded) else panic("the runs are all in memory")

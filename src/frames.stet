@@ -10,6 +10,8 @@
 //   11 bits  the pointer
 //   the rest the next piece of the channel's packets
 //   2 bytes  the CRC-16 of all but the marker
+part proofs/frames
+
 import crc
 
 pub const marker: [u8] = [0x1a, 0xcf, 0xfc, 0x1d]
@@ -125,22 +127,8 @@ pub fn Link.write(self, frame: Frame, edit recording: List<u8>) {
     :idle => idle_code
   })
 
-  prove Int(recording[start]) * 256 + recording[start + 1]
-    == 16_384 + @spacecraft * 64 + frame.channel
-  prove Int(recording[start + 2]) * 65_536 + Int(recording[start + 3]) * 256 + recording[start + 4]
-    == frame.counter
-  prove Int(recording[start + 6]) % 8 * 256 + recording[start + 7] == code_of(frame.pointer)
-
   recording.extend(frame.data)
-  spec covered = recording[start..]
   recording.put_be16(checksum(recording[start..]))
-
-  spec written = recording[start - 4..]
-  prove written[4..written.size - 2] == covered
-  prove written[..4] == [0x1a, 0xcf, 0xfc, 0x1d]
-  prove written[12..written.size - 2] == frame.data
-  prove Int(written[written.size - 2]) * 256 + written[written.size - 1] == checksum(covered)
-  prove @is_layout(written, frame)
 }
 
 // Returns the frame whose marker is at the start of `bytes`, if it's a good one: whole, from this
@@ -171,34 +159,5 @@ pub fn Link.read(self, bytes: [u8]) -> Frame? {
     counter: Int(frame.load_be32(2) >> 8),
     pointer,
     data: frame[header_size..data_end],
-  }
-}
-
-// Restates what `read` claims, for a frame that's anywhere in a recording.
-pub proof fn Link.spells_from(self, recording: [u8], at: Size) {
-  require at <= recording.size
-
-  claim every frame: Frame {
-    @spells(recording[at..], 0, frame) == @spells(recording, at, frame)
-  }
-}
-
-pub proof fn Link.begins_with_marker(self, recording: [u8], at: Int, frame: Frame) {
-  about Link.spells
-  claim if @spells(recording, at, frame) {
-    appears_at(recording, marker, at) and at + @recorded_size() <= recording.size
-  }
-}
-
-pub proof fn Link.one_more_frame(self, before: [u8], after: [u8], sent: [Frame], frame: Frame) {
-  require @spells_all(before, sent) and before.is_prefix_of(after)
-  require after.size == before.size + @recorded_size() and @spells(after, before.size, frame)
-
-  claim @spells_all(after, sent + [frame])
-
-  prove every at in 0..before.size {
-    every each in sent {
-      if @spells(before, at, each) { @spells(after, at, each) }
-    }
   }
 }

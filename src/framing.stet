@@ -24,7 +24,6 @@ pub fn Stream.add_file(edit self, file: [u8]) {
 
   found = packets.split(file)
   for index, packet in found {
-    invariant @packets() == (old self).packets() + found[..index]
     invariant @bytes == old @bytes + found[..index].flat_map(each => each)
 
     @add(packet)
@@ -37,7 +36,6 @@ fn Stream.add(edit self, packet: [u8]) {
   claim @bytes == old @bytes + packet and @starts == old @starts + [old @bytes.size]
   claim @packets() == (old self).packets() + [packet]
 
-  proof transmissions.one_more_packet(@bytes, @starts, packet)
   @starts.push(@bytes.size)
   @bytes.extend(packet)
 }
@@ -179,7 +177,6 @@ fn pour(
     counter = frames.counter_after(first, turn)
     from = turn * data_size
     for channel, stream in streams {
-      invariant link.spells_all(recording, sent) and all_belong(sent, streams, link, first)
       invariant every other, each in streams {
         has_first(
           sent,
@@ -199,9 +196,7 @@ fn pour(
     }
   }
 
-  prove every _, stream in streams { stream.as_sent(link, first).is_sound() } by {
-    filled_is_sound(stream, turn_count, link, first)
-  }
+  prove every _, stream in streams { stream.as_sent(link, first).is_sound() }
 
   recording
 }

@@ -92,7 +92,8 @@ fn build(options: Build, link: Link) {
 
 // Returns whether there's no sign of a loss.
 fn extract(files: [cli.File], out: Path, link: Link) -> Bool {
-  // No recording's good frames are left out, and the results that are judged are those saved.
+  // There are as many scans as recordings, and each frame that they find is used. The results
+  // that are judged are those saved.
   claim before extraction.extract(heard, _) {
     recordings.scan.calls.size == files.size
       and (every recordings.scan(_, _) returned scan {

@@ -84,8 +84,6 @@ pub fn split(file: [u8]) -> List<[u8]> {
 
   var packets = List<[u8]>(), at: Size = 0
   while at < file.size {
-    invariant at <= file.size and packets.flat_map(packet => packet) == file[..at]
-    invariant every packet in packets { is_whole(packet) }
     invariant every starts: List<Int> {
       if are_packets(file, starts) { at == (starts.get(packets.size) else file.size) }
     }

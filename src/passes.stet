@@ -113,7 +113,6 @@ pub fn in_sending_order(take counters: List<Counter>) -> List<Counter> {
 
   var first: Size = 0, widest = 0
   for index, counter in counters {
-    invariant first < counters.size or first == 0
     invariant every i in 0..index { gap_before(counters, i) <= widest }
     invariant widest == 0 or (first < counters.size and widest == gap_before(counters, first))
 

@@ -33,8 +33,6 @@ pub proof fn what_is_built_comes_back(
   results = extract(heard, link)
   prove results.files.given
     == range_list(0, 63).flat_map(channel => found_in(on_channel(heard, channel)))
-  prove every channel in 0..63 { extraction.finds_just_survivors(on_channel(heard, channel)) }
-  prove are_sent_for(heard, streams, link, first)
   prove every channel in 0..63 {
     share(found_in(on_channel(heard, channel)), instrument)
       == share(packets_on(streams, channel), instrument)
@@ -83,7 +81,6 @@ proof fn channel_comes_back(
   if streams.get(channel) is some(stream) {
     sent = stream.as_sent(link, first)
     built_frames_are_explained(heard, heard, streams, link, first, channel)
-    prove found_in(copies) == sent.survivors(copies)
     prove every frame in copies {
       sent.has(frame) and frame.channel == channel and frame.pointer is not :idle
     }
@@ -92,26 +89,12 @@ proof fn channel_comes_back(
       every other in copies {
         if one.counter == other.counter { one == other }
       }
-    } by {
-      frame_is_unique(sent, one, other)
     }
 
     prove every index in 0..sent.frame_count() { sent.frame_is_good(index, copies) }
     filter_all(sent.starts, start => sent.survives(start, copies))
     framing.fill_has_no_share(stream, link, first, instrument)
-  } else {
-    prove copies == []
   }
-}
-
-proof fn frame_is_unique(sent: Transmission, one: Frame, other: Frame) {
-  require sent.has(one)
-    and sent.has(other)
-    and one.channel == other.channel
-    and one.counter == other.counter
-  require one.pointer is not :idle and other.pointer is not :idle
-
-  claim one == other
 }
 
 proof fn share_by_channel(heard: [Frame], streams: Streams, count: Size, instrument: Instrument) {

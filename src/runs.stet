@@ -90,7 +90,6 @@ pub fn split(ordered: [Frame]) -> List<Run> {
   for index, frame in ordered {
     invariant found.flat_map(each => each.bytes) + run.bytes
       == ordered[..index].flat_map(each => packet_data(each))
-    invariant if found.last() is some(previous) { run.first_counter != previous.next_counter }
     invariant if index == 0 {
       found.is_empty() and run == Run(first.counter)
     } else {

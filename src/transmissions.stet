@@ -93,15 +93,3 @@ pub spec fn Transmission.packets(self) -> [List<u8>] {
 pub spec fn Transmission.survivors(self, copies: [Frame]) -> [List<u8>] {
   @starts.filter(start => @survives(start, copies)).map(start => packet_at(@bytes, start))
 }
-
-pub proof fn one_more_packet(bytes: [u8], starts: [Int], packet: [u8]) {
-  require are_packets(bytes, starts) and packet.size == end_of(packet, 0) and packet[0] < 32
-
-  claim are_packets(bytes + packet, starts + [bytes.size])
-  claim (starts + [bytes.size]).map(start => packet_at(bytes + packet, start))
-    == starts.map(start => packet_at(bytes, start)) + [packet]
-
-  prove every start in starts { end_of(bytes + packet, start) == end_of(bytes, start) }
-  prove end_of(bytes + packet, bytes.size) == bytes.size + packet.size
-  prove every start in starts { packet_at(bytes + packet, start) == packet_at(bytes, start) }
-}

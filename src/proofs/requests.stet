@@ -67,19 +67,14 @@ pub proof fn wanted_is_right(
 
   claim is_right(wanted(counter, order, heard, cut), counter, copies)
 
-  if order.first() is some(earliest) {
-    latest = order[order.size - 1]
-    prove passes.is_heard(copies, earliest) and passes.is_heard(copies, latest)
-    prove every frame in copies { order.has(frame.counter) }
-    prove if heard.has(counter) { place(earliest, counter) <= place(earliest, latest) }
-    prove every first: Counter {
-      if passes.fit_in_span(first, copies) and not heard.has(counter) {
-        lies_between(counter, first, copies)
-          == (place(earliest, counter) <= place(earliest, latest))
-      }
-    } by {
-      prove every frame in copies {
-        place(first, earliest) <= place(first, frame.counter) <= place(first, latest)
+  prove every frame in copies { order.has(frame.counter) }
+
+  // The order begins and ends with the earliest and latest frames, wherever the probe began. So
+  // the holes that it reaches over are just those with a frame on both sides.
+  prove every first: Counter {
+    if passes.fit_in_span(first, copies) {
+      every frame in copies {
+        place(first, order[0]) <= place(first, frame.counter) <= place(first, order[order.size - 1])
       }
     }
   }

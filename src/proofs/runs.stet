@@ -60,20 +60,4 @@ proof fn piece_is_true(run: Run, sent: Transmission) {
   require sent.is_sound() and run.is_piece_of(sent)
 
   claim run.is_true_to(run.starts_in(sent))
-
-  starts = run.starts_in(sent)
-  prove every start in 0..run.bytes.size {
-    if starts.has(start) { run.header_is_true_to(starts, start) }
-  } by {
-    packet_is_alone(sent.bytes, sent.starts, run.origin(sent) + start)
-  }
-}
-
-// Another packet or the end follows a packet, and none begins inside it.
-proof fn packet_is_alone(bytes: [u8], starts: [Int], start: Int) {
-  require transmissions.are_packets(bytes, starts) and starts.has(start)
-
-  claim 0 <= start and end_of(bytes, start) <= bytes.size and bytes[start] < 32
-  claim end_of(bytes, start) == bytes.size or starts.has(end_of(bytes, start))
-  claim every other in starts { not (start < other < end_of(bytes, start)) }
 }

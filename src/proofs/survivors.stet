@@ -37,23 +37,17 @@ proof fn finds_what_it_holds(run: Run, sent: Transmission) {
   origin = run.origin(sent)
   found = spans.map(span => origin + span.start)
   held = sent.starts.filter(start => run.holds(start, sent))
-  prove is_rising(sent.starts)
   prove is_rising(held)
-  prove is_rising(found)
   prove every span in spans {
     starts.has(span.start) and end_of(sent.bytes, origin + span.start) == origin + span.end
   }
 
-  prove every start in found { held.has(start) }
   prove every start in held { found.has(start) } by {
     prove 0 <= start - origin < run.bytes.size
     prove starts.has(start - origin) and run.has_whole_packet(start - origin)
   }
 
   same_members_sorted(found, held, (a, b) => a < b)
-  prove every span in spans {
-    run.bytes_at(span) == packet_at(sent.bytes, origin + span.start)
-  }
 }
 
 proof fn find_what_they_hold(found: [Run], sent: Transmission) {
@@ -71,12 +65,9 @@ proof fn find_what_they_hold(found: [Run], sent: Transmission) {
     earlier = sent.starts.filter(start => any_holds(rest, start, sent))
     later = sent.starts.filter(start => run.holds(start, sent))
     both = sent.starts.filter(start => any_holds(found, start, sent))
-    prove is_rising(sent.starts)
     filter_keeps_rising(sent.starts, start => any_holds(rest, start, sent))
     filter_keeps_rising(sent.starts, start => run.holds(start, sent))
     filter_keeps_rising(sent.starts, start => any_holds(found, start, sent))
-    prove every start in earlier { start < run.origin(sent) }
-    prove is_rising(earlier + later)
     prove (earlier + later).strictly_sorted((a, b) => a < b)
     prove every start in sent.starts {
       any_holds(found, start, sent) == (any_holds(rest, start, sent) or run.holds(start, sent))
@@ -106,17 +97,11 @@ proof fn survives_in_one_run(start: Int, found: [Run], copies: [Frame], sent: Tr
 
   claim sent.survives(start, copies) == any_holds(found, start, sent)
 
-  packet_is_alone(sent.bytes, sent.starts, start)
   if sent.survives(start, copies) {
     index = frame_with(sent, start, sent.frame_count())
-    prove runs_cover(found, index, sent)
     if found.first_where(run => run.from(sent) <= index < run.to(sent)) is some(run) {
+      // The frame after the run isn't good, so the packet can't reach into it.
       prove not runs_cover(found, run.to(sent), sent)
-      prove run.holds(start, sent)
-    }
-  } else {
-    prove every run in found { not run.holds(start, sent) } by {
-      prove every index in run.from(sent)..run.to(sent) { sent.frame_is_good(index, copies) }
     }
   }
 }
@@ -135,7 +120,6 @@ pub proof fn finds_the_survivors(
   claim packets_in(found) == sent.survivors(copies)
 
   prove are_from(trusted, sent)
-  prove are_pieces(found, trusted, sent)
   prove every index in 0..sent.frame_count() {
     frames_cover(trusted, index, sent) == sent.frame_is_good(index, copies)
   }
@@ -146,20 +130,12 @@ pub proof fn finds_the_survivors(
   } by {
     survives_in_one_run(start, found, copies, sent)
   }
-
-  filter_same(
-    sent.starts,
-    start => sent.survives(start, copies),
-    start => any_holds(found, start, sent),
-  )
 }
 
 pub proof fn nothing_survives_unheard() {
   claim every sent: Transmission {
     if sent.is_sound() { sent.survivors([]) == [] }
   } by {
-    prove every start in sent.starts { not sent.survives(start, []) } by {
-      survives_in_one_run(start, [], [], sent)
-    }
+    prove every start in sent.starts { not sent.survives(start, []) }
   }
 }

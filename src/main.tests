@@ -38,6 +38,19 @@ test "build writes whole frames" with scenarios {
   })
 }
 
+test "the options reach the frames' headers, and extract reads them back" with scenarios {
+  with_tool(() => {
+    agreed = "--frame-size 20 --spacecraft 255"
+    expect run_command("build -c 62=camera --first-counter 16777215 -o pass {agreed}")
+      == CommandResult {}
+
+    expect contents("pass")[4..9] == [0x7f, 0xfe, 0xff, 0xff, 0xff]
+    expect contents("pass")[28..33] == [0x7f, 0xfe, 0, 0, 0]
+    expect run_command("extract pass -o out {agreed}").exit_code == 0
+    expect contents("out/instrument-0042.pkt") == camera()
+  })
+}
+
 test "build refuses bad input, and writes nothing" with scenarios {
   with_tool(() => {
     write_file("cut", camera()[..20])

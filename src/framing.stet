@@ -14,13 +14,20 @@ pub type Stream { bytes: List<u8>, starts: List<Size> }
 
 pub spec fn Stream.packets(self) -> [List<u8>] { @starts.map(start => packet_at(@bytes, start)) }
 
-pub fn Stream.new() -> Stream { Stream { bytes: [], starts: [] } }
+pub fn Stream.new() -> Stream {
+  claim result.packets() == []
+
+  Stream { bytes: [], starts: [] }
+}
 
 // Adds the packets that a file holds, or fails and adds none.
 pub fn Stream.add_file(edit self, file: [u8]) {
   claim if succeeds { @packets() == (old self).packets() + packets.split(file) }
   claim if succeeds { @bytes == old @bytes + file }
   claim if fails { self == old self }
+  claim every starts: List<Int> {
+    if are_packets(file, starts) { succeeds }
+  }
 
   found = packets.split(file)
   for index, packet in found {

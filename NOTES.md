@@ -9,6 +9,10 @@
   with the wrong copy is left out. A vote could join packets from before and after a counter reset.
 - **What should be requested at the ends of a pass?** Nothing says where a channel began or ended, so
   only the frames that a cut packet shows to exist are requested there.
+- **Should `extract` refuse a channel whose counters span more than 8,388,608 frames?** It doesn't,
+  since one stray frame could then cost a whole pass. It takes the channel to begin after the widest
+  gap in its counters, and doesn't request that gap as missing. If the guess is wrong, packets come
+  out of order, and a loss goes unreported.
 
 ## Rules that must always hold
 1. A packet is never assembled across a missing frame.

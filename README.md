@@ -57,22 +57,52 @@ Together they recover all five:
 - Everything is held in memory. Two recordings of 1 GB take about 4 seconds and 4.3 GB.
 
 ## What's proved
-A *run* is a series of one channel's frames with consecutive counters.
-- A frame only joins a run if its counter comes next, and each packet that's found lies whole inside
-  one run. So none is assembled across a gap in the counters.
-- If a run's headers and pointers are as they were sent, the packets that are found are exactly those
-  that lie wholly in it. Whatever it holds, they're in order and share no byte.
-- Copies of a frame count as one if they're all the same, and as disputed if they aren't. Putting
-  the counters in order loses and repeats none.
-- Filing a packet changes only the file of the instrument that its header names, and filing an idle
-  packet changes none. A frame of idle data adds nothing to its run.
+The main claims are on `extract` in src/extraction.stet, on `build` in src/framing.stet, and in
+src/round_trip.stet. They're about values in memory, in calls that return. Below, a frame is *good*
+if it has a copy that passes its checksum, and no such copy differs.
+
+**Packets**
+- The packets that are recovered are exactly those that lie wholly in good consecutive frames, once
+  each and in the order sent, however the frames were lost, repeated, shuffled or disputed, and
+  through the counter's wrap. That assumes that the good frames are ones that the probe sent, and
+  that a channel's counters lie within 8,388,608 frames. What counts as sent is defined in
+  src/transmissions.stet.
+- Even without that, a disputed frame isn't used, each packet lies whole in frames with consecutive
+  counters, no two share a byte, and each that's found is filed once.
+- An instrument's file has its own packets and nothing else. Idle packets, frames of idle data and
+  channel 63 reach no file.
+
+**Requests**
+- A good frame is never requested, nor is one on channel 63, and no frame is requested twice. Just
+  the disputed frames are requested as `disputed`.
+- If a channel's counters lie within 8,388,608 frames, its `missing` frames are exactly those that
+  nobody heard, between two that somebody did.
+
+**Frames**
+- Frames are written and read by the layout in src/frames.stet, with one checksum function for both.
+- Scanning a recording makes up no frame. Whatever the damage, it finds each that passes its checks,
+  unless that begins inside another that does. An undamaged recording gives just its frames.
+- `build` accepts whole packets, unless a channel needs more than 8,388,608 frames. Any selection of
+  its frames meets the assumption above, and from all of them, `extract` gives each instrument its
+  packets back byte for byte.
+
+**Files**
+- `build` saves only after it has been told that no input is the same file as its output. The only
+  other way that the program can write is to create a folder, and it never asks to replace one.
 - No input makes the program's own code index out of range or overflow, apart from the summary's
   counts and totals, which are checked at run time.
 
 ## What's only tested
-- The formats and the checksum, building frames, and finding the good ones among noise and dropouts.
-- Ordering frames through the counter's wrap, the list of requests, and the code that joins the
-  proved steps. The path from packets to frames and back is compared with a model, on generated
-  traffic that two stations damage.
-- That no input is overwritten, and that results appear whole or not at all despite a kill, a power
-  cut, a failing disk or a second run.
+- That the checksum is CCSDS's CRC-16. No proof can say that a frame which passes it is undamaged.
+- Which frames are requested as `before_first` and `after_last`, the summary's numbers, and the exit
+  code.
+- That `build` refuses a file that isn't whole packets with the right message, that its channels
+  take turns, and that it writes no frame twice.
+- The way between memory and the disk: passing on the options and each input file, the files' names,
+  which bytes are saved under each, and the text of requests.csv.
+- That a link to an input counts as that input, that a folder with files is refused, and that
+  results appear whole or not at all despite a kill, a power cut, a failing disk or a second run.
+
+The path from packets to frames and back is also compared with a model, on generated traffic that
+two stations damage. That has frames up to the largest size, disputed frames, frames of idle data
+and frames on channel 63.

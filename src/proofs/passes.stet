@@ -37,6 +37,8 @@ proof fn widest_gap_is_outside(sorted: [Counter], widest: Size, start: Counter) 
 
   if sorted.size > 1 {
     earliest = sorted.find_where(counter => counter >= start) else 0
+
+    // The gap before the earliest frame has the rest of the circle, beyond the span.
     prove gap_before(sorted, earliest) > 8_388_608
 
     // The other gaps share less than half of the circle between them.

@@ -72,6 +72,15 @@ test "a packet that's cut at either end shows which frames to request" {
   expect extraction.requested() == ["3,0,0,before_first", "3,5,7,after_last"]
 }
 
+test "the rest of a cut packet is requested, even if some of its middle was lost or disputed" {
+  recording = recording_of(packet(1, "a".repeat(94)))
+  sent = frames_of(recording)
+  expect extract([sent[0], sent[2]], link).requested() == ["3,1,1,missing", "3,3,9,after_last"]
+
+  rival = Frame { ..sent[2], data: "xxxxxxxxxx" }
+  expect extract(sent[..3] + [rival], link).requested() == ["3,2,2,disputed", "3,3,9,after_last"]
+}
+
 test "a disputed frame at either end is requested just once" {
   recording = recording_of(long("a") + long("b"))
   sent = frames_of(recording)

@@ -257,16 +257,30 @@ fn ModelChannel.wanted(self, data_size: Int) -> List<(Int, requests.Reason)> {
     }
   }
 
-  // The last packet's size is known if it was heard from its start to the end of its header.
-  heard_to = @slots[last].to
-  cut = boundaries.find_last_where(start => start <= heard_to) else panic("0 is a boundary")
-  start = boundaries[cut]
-  if start < heard_to and @slots[..=last].all(slot => slot.verdict == :good or slot.to <= start) {
-    end = if heard_to - start >= 6 { boundaries[cut + 1] } else { start + 7 }
-    for step in 1..=(end - heard_to).ceil_div(data_size) { wanted.push((last + step, :after_last)) }
+  for step in 1..=@frames_known_after(last, data_size) { wanted.push((last + step, :after_last)) }
+  wanted
+}
+
+// The most frames that any packet shows to follow the one at `last`.
+fn ModelChannel.frames_known_after(self, last: Size, data_size: Int) -> Int {
+  var most = 0
+  boundaries = @boundaries()
+  for index in 1..boundaries.size {
+    start = boundaries[index - 1]
+    place = @slots.find_where(slot => slot.from <= start < slot.to) else continue
+    if @slots[place].verdict != :good { continue }
+
+    // A frame that isn't good may have been full of this packet, even if it was really idle.
+    var room = @slots[place].to - start
+    for slot in @slots[place + 1..=last] {
+      room += if slot.verdict == :good { slot.to - slot.from } else { data_size }
+    }
+
+    known_size = if @heard_all(start, start + 6) { boundaries[index] - start } else { 7 }
+    most = max(most, (known_size - room).ceil_div(data_size))
   }
 
-  wanted
+  most
 }
 
 // The two channels that carry packets.
@@ -342,6 +356,7 @@ test "extraction agrees with a model, whatever two stations lose" (
     }
 
     for (place, reason) in model.wanted(data_size) {
+      expect 0 <= place < model.slots.size  // The probe is only asked for frames that it sent.
       wanted.push((data_channels[index], (first + place).floor_mod(1 << 24), reason))
     }
 

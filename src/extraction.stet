@@ -100,15 +100,11 @@ fn Extraction.add_channel(edit self, channel: Channel, copies: [Frame], link: Li
 
   @channels.push(ChannelTally { channel, frame_count: trusted.size, stranded_bytes })
 
-  // Beyond the frames that were heard, only a packet that's cut shows that there were others. A
-  // disputed frame at either end shows nothing.
-  var cut = CutEnds {}
+  // Beyond the frames that were heard, only a packet that's cut shows that there were others. If
+  // the first frame is disputed, nothing shows whether one was under way.
+  var cut = CutEnds { frames_after: frames_owed(found, trusted, order[order.size - 1], link) }
   if found.first() is some(run) and order.first() == run.first_counter {
     cut.frames_before = if run.begins_inside_packet() { 1 } else { 0 }
-  }
-
-  if found.last() is some(run) and trusted.last()?.counter == order.last() {
-    cut.frames_after = run.bytes_owed().ceil_div(link.data_size())
   }
 
   @requests.add_channel(channel, order, heard, cut)
@@ -117,6 +113,20 @@ fn Extraction.add_channel(edit self, channel: Channel, copies: [Frame], link: Li
   } by {
     requests.wanted_is_right(counter, order, heard, cut, copies)
   }
+}
+
+// Returns how many frames are known to follow `last`, because the last packet that was seen to
+// begin can't have ended by then. Frames may have been lost or disputed since its header.
+fn frames_owed(found: [runs.Run], trusted: [Frame], last: Counter, link: Link) -> Size {
+  run = found.last_where(each => not each.footholds.is_empty()) else return 0
+
+  // Each frame since that run may have carried some of the packet, unless it was heard to be idle.
+  since = frames.steps_between(run.next_counter, frames.counter_after(last, 1))
+  idle = trusted.count(frame => {
+    frame.pointer is :idle and frames.steps_between(run.next_counter, frame.counter) < since
+  })
+
+  max(run.bytes_owed().ceil_div(link.data_size()) - (since - idle), 0)
 }
 
 // Files the packets of each run, and returns how many bytes are in none of them.

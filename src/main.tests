@@ -166,6 +166,30 @@ test "a disputed frame is requested, until the recording with the wrong copy is 
   })
 }
 
+test "extract says when a channel spans too many frames for their order to be known"
+    with scenarios {
+  with_tool(() => {
+    for (name, first) in [("early", 0), ("middle", 7_000_000), ("late", 12_000_000)] {
+      expect run_command("build -c 0=camera --first-counter {first} -o {name}").exit_code == 0
+    }
+
+    warning = "channel 0: the counters span more than 8,388,608 frames, so their order is a guess, "
+      + "and the gap between 0 and 7000000 isn't requested as missing"
+    expect run_command("extract early middle late -o out") == CommandResult {
+      exit_code: 1,
+      stdout: """
+        early: 1 good frame, 0 bytes skipped
+        middle: 1 good frame, 0 bytes skipped
+        late: 1 good frame, 0 bytes skipped
+        channel 0: 3 frames, 9,777,214 to request, 0 bytes in broken packets
+        instrument 42: 12 packets
+        {warning}
+
+        """,
+    }
+  })
+}
+
 test "extract refuses recordings that it can't use, and writes nothing" with scenarios {
   with_tool(() => {
     write_file("pass", sent())

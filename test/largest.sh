@@ -44,6 +44,12 @@ expect_exit 0 "$PROGRAM" extract sent --frame-size 11 -o longest
 grep -q '^channel 0: 8,388,608 frames' out
 cmp small longest/instrument-0007.pkt
 
+# With one packet more, the counters no longer settle the order, and that has to be said.
+expect_exit 0 "$PROGRAM" build -c 0=packet --frame-size 11 --first-counter 3611392 -o next
+expect_exit 1 "$PROGRAM" extract sent next --frame-size 11 -o beyond
+grep -q '^channel 0: the counters span more than 8,388,608 frames' out
+cat small packet | cmp - beyond/instrument-0007.pkt
+
 expect_exit 2 "$PROGRAM" build -c 0=small -c 0=packet --frame-size 11 -o too-long
 grep -q 'channel 0 needs more than 8,388,608 frames' err
 test ! -e too-long

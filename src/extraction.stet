@@ -51,6 +51,11 @@ pub fn extract(good_frames: [Frame], link: Link) -> Extraction {
 
   claim every counter: Counter { result.requests.reasons(63, counter) == [] }
 
+  // Those claims need a channel's counters to fit in a span. If they don't, it isn't complete.
+  claim if result.is_complete() {
+    every channel in 0..63 { passes.fit_in_some_span(on_channel(good_frames, channel)) }
+  }
+
   var extraction = Extraction { files: instruments.Files(), requests: Requests(), channels: [] }
   by_channel = good_frames.group_by(frame => frame.channel)
   for channel in 0..frames.idle_channel {

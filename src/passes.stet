@@ -69,6 +69,11 @@ pub spec fn fit_in_span(first: Counter, copies: [Frame]) -> Bool {
   every frame in copies { place(first, frame.counter) < 8_388_608 }
 }
 
+// Whether there's any such span, without which the order of the frames is a guess.
+pub spec fn fit_in_some_span(copies: [Frame]) -> Bool {
+  any first: Counter { fit_in_span(first, copies) }
+}
+
 // Whether a probe that began at `first` would have sent the counters in this order.
 pub spec fn are_in_order(first: Counter, counters: [Counter]) -> Bool {
   every later in 0..counters.size {

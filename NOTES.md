@@ -11,8 +11,9 @@
   only the frames that a cut packet shows to exist are requested there.
 - **Should `extract` refuse a channel whose counters span more than 8,388,608 frames?** It doesn't,
   since one stray frame could then cost a whole pass. It takes the channel to begin after the widest
-  gap in its counters, and doesn't request that gap as missing. If the guess is wrong, packets come
-  out of order, and a loss goes unreported.
+  gap in its counters, and doesn't request that gap as missing. The summary warns of the guess and
+  names the gap, and the exit code is 1. If the guess is wrong, packets come out of order, and if
+  there's no gap at all, the channel's last frame may be joined to its first.
 
 ## Rules that must always hold
 1. A packet is never assembled across a missing frame.

@@ -22,8 +22,8 @@ request again in requests.csv. When those arrive, extract again with their recor
 | `disputed` | Two copies pass their checksum and differ, so neither was used. |
 | `before_first`, `after_last` | A packet is cut at that end of what was heard. More frames may be missing beyond these. |
 
-The exit code is 0 if there's no sign of a loss, 1 if the results were saved but something was lost,
-2 for a bad option or input, and 3 if output couldn't be written.
+The exit code is 0 if there's no sign of a loss, 1 if the results were saved but something was lost
+or a channel's order is a guess, 2 for a bad option or input, and 3 if output couldn't be written.
 
 ## An example
 Send five packets in small frames. The east station has a dropout and stops early, and the west one
@@ -52,7 +52,8 @@ Together they recover all five:
 
 ## Limits
 - The counter wraps, so the recordings that are extracted together have to lie within 8,388,608
-  frames of each channel. `build` refuses to make more.
+  frames of each channel. `build` refuses to make more. If `extract` sees that they don't, it saves
+  what it finds, warns that the order is a guess, and exits with 1.
 - A CRC-16 passes about one badly damaged frame in 65,536. A second station's copy exposes it.
 - Everything is held in memory. Two recordings of 1 GB take about 4 seconds and 4.3 GB.
 

@@ -14,7 +14,20 @@ pub data ChannelTally {
   stranded_bytes: Size,  // their bytes that are in no whole packet
 }
 
-pub data Extraction { files: instruments.Files, requests: Requests, channels: List<ChannelTally> }
+// A channel whose counters span too many frames for their order to be known, and the frames that
+// it was taken to begin and end with.
+pub data Guess { channel: Channel, first: Counter, last: Counter }
+
+pub data Extraction {
+  files: instruments.Files,
+  requests: Requests,
+  channels: List<ChannelTally>,
+  guesses: List<Guess> = [],
+}
+
+pub spec fn Extraction.has_guess(self, channel: Int) -> Bool {
+  any guess in @guesses { guess.channel == channel }
+}
 
 pub spec fn on_channel(good_frames: [Frame], channel: Int) -> [Frame] {
   good_frames.filter(frame => frame.channel == channel)
@@ -51,7 +64,11 @@ pub fn extract(good_frames: [Frame], link: Link) -> Extraction {
 
   claim every counter: Counter { result.requests.reasons(63, counter) == [] }
 
-  // Those claims need a channel's counters to fit in a span. If they don't, it isn't complete.
+  // Those claims need a channel's counters to fit in a span. If they don't, that's reported.
+  claim every channel in 0..63 {
+    result.has_guess(channel) == not passes.fit_in_some_span(on_channel(good_frames, channel))
+  }
+
   claim if result.is_complete() {
     every channel in 0..63 { passes.fit_in_some_span(on_channel(good_frames, channel)) }
   }
@@ -66,6 +83,11 @@ pub fn extract(good_frames: [Frame], link: Link) -> Extraction {
       extraction.requests.are_right(done, on_channel(good_frames, done))
     }
 
+    invariant every done in 0..channel {
+      extraction.has_guess(done) == not passes.fit_in_some_span(on_channel(good_frames, done))
+    }
+
+    invariant every later in channel..63 { not extraction.has_guess(later) }
     invariant every later in channel..64 {
       every counter: Counter { extraction.requests.reasons(later, counter) == [] }
     }
@@ -73,6 +95,7 @@ pub fn extract(good_frames: [Frame], link: Link) -> Extraction {
     prove finds_just_survivors([]) by { runs.nothing_survives_unheard() }
     prove identical(by_channel.get(channel) else [], on_channel(good_frames, channel))
     prove found_in([]) == []
+    prove passes.fit_in_span(0, [])
     if by_channel.get(channel) is some(copies) { extraction.add_channel(channel, copies, link) }
   }
 
@@ -94,7 +117,15 @@ fn Extraction.add_channel(edit self, channel: Channel, copies: [Frame], link: Li
     }
   }
 
-  passes.Merged { heard, order, trusted } = passes.merge(copies)
+  claim every other: Int {
+    @has_guess(other)
+      == ((old self).has_guess(other) or (other == channel and not passes.fit_in_some_span(copies)))
+  }
+
+  passes.Merged { heard, order, trusted, is_guess } = passes.merge(copies)
+  (first, last) = (order[0], order[order.size - 1])
+  if is_guess { @guesses.push(Guess { channel, first, last }) }
+
   found = runs.split(trusted)
   stranded_bytes = deliver_all(found, edit @files)
   prove every sent: Transmission {
@@ -107,8 +138,8 @@ fn Extraction.add_channel(edit self, channel: Channel, copies: [Frame], link: Li
 
   // Beyond the frames that were heard, only a packet that's cut shows that there were others. If
   // the first frame is disputed, nothing shows whether one was under way.
-  var cut = CutEnds { frames_after: frames_owed(found, trusted, order[order.size - 1], link) }
-  if found.first() is some(run) and order.first() == run.first_counter {
+  var cut = CutEnds { frames_after: frames_owed(found, trusted, last, link) }
+  if found.first() is some(run) and run.first_counter == first {
     cut.frames_before = if run.begins_inside_packet() { 1 } else { 0 }
   }
 
@@ -170,10 +201,12 @@ fn deliver(run: runs.Run, edit files: instruments.Files) -> Size {
 
 // Whether there's no sign of a loss. Frames may still be missing at either end of a channel.
 pub fn Extraction.is_complete(self) -> Bool {
-  @requests.rows.is_empty() and @channels.all(tally => tally.stranded_bytes == 0)
+  @requests.rows.is_empty()
+    and @guesses.is_empty()
+    and @channels.all(tally => tally.stranded_bytes == 0)
 }
 
-// A line for each channel, and one for each instrument.
+// A line for each channel, one for each instrument, and a warning for each guess.
 pub fn Extraction.summary(self) -> Text {
   var text = ""
   for tally in @channels {
@@ -188,5 +221,12 @@ pub fn Extraction.summary(self) -> Text {
     text.add("instrument {instrument}: {file.packet_count.with_noun("packet", "packets")}\n")
   }
 
+  for guess in @guesses { text.add("{guess.warning()}\n") }
+
   text
+}
+
+fn Guess.warning(self) -> Text {
+  "channel {@channel}: the counters span more than {frames.max_span.with_commas()} frames, so "
+    + "their order is a guess, and the gap between {@last} and {@first} isn't requested as missing"
 }

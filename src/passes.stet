@@ -139,6 +139,7 @@ pub data Merged {
   heard: Map<Counter, Heard>,
   order: List<Counter>,  // the counters of `heard`, in sending order
   trusted: List<Frame>,  // the frames that aren't disputed, in that order
+  is_guess: Bool,        // whether they span too many frames for that order to be known
 }
 
 // Whether `trusted` has a copy of each good frame, and no other: none that's disputed or made up.
@@ -152,6 +153,7 @@ pub spec fn are_the_good_ones(trusted: [Frame], copies: [Frame]) -> Bool {
 pub fn merge(copies: [Frame]) -> Merged {
   claim sums_up(result.heard, copies) and lists(result.order, result.heard)
   claim is_sending_order(result.order, copies)
+  claim result.is_guess == not fit_in_some_span(copies)
   claim are_the_good_ones(result.trusted, copies)
   claim are_different(result.trusted.map(frame => frame.counter))
   claim is_sending_order(result.trusted.map(frame => frame.counter), copies)
@@ -170,5 +172,9 @@ pub fn merge(copies: [Frame]) -> Merged {
     if are_in_order(first, order) { are_in_order(first, counters) }
   }
 
-  Merged { heard, order, trusted }
+  is_guess = order.first() is some(first)
+    and frames.steps_between(first, order[order.size - 1]) >= frames.max_span
+  proof ends_show_the_span(order, heard, copies)
+
+  Merged { heard, order, trusted, is_guess }
 }

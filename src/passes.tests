@@ -34,3 +34,10 @@ test "the two ends of the longest span are put in order" {
   last = frames.counter_after(first, frames.max_span - 1)
   expect in_sending_order([last, first]) == [first, last]
 }
+
+test "the order is only a guess beyond the longest span" {
+  first: Counter = each(0, 5, frames.max_span, 0xff_ffff)
+  (span, is_guess) = each((8_388_608, false), (8_388_609, true), (12_000_000, true))
+  copies = [span - 1, 0, span / 2].map(step => frame(frames.counter_after(first, step), "a"))
+  expect merge(copies).is_guess == is_guess
+}

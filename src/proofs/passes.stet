@@ -45,3 +45,21 @@ proof fn widest_gap_is_outside(sorted: [Counter], widest: Size, start: Counter) 
     prove widest == earliest
   }
 }
+
+// If the counters fit in any span, they fit in the one that begins with the first in their order.
+proof fn ends_show_the_span(order: [Counter], heard: Map<Counter, Heard>, copies: [Frame]) {
+  require sums_up(heard, copies) and lists(order, heard) and is_sending_order(order, copies)
+
+  claim fit_in_some_span(copies)
+    == (order.is_empty() or place(order[0], order[order.size - 1]) < 8_388_608)
+
+  prove every frame in copies { order.has(frame.counter) }
+
+  if order.first() is some(first) {
+    last = order[order.size - 1]
+    prove is_heard(copies, first) and is_heard(copies, last)
+    prove if place(first, last) < 8_388_608 { fit_in_span(first, copies) }
+  } else {
+    prove fit_in_span(0, copies)
+  }
+}

@@ -115,6 +115,9 @@ pub fn Link.write(self, frame: Frame, edit recording: List<u8>) {
     and (old recording).is_prefix_of(recording)
   claim @spells(recording, old recording.size, frame)
 
+  // `spells` ignores the signaling and the spare bits, as a reader does, but they're written as 0.
+  claim recording[old recording.size + 9] == 0 and recording[old recording.size + 10] < 8
+
   recording.extend(marker)
   start = recording.size
   prove (version << 14 | @spacecraft << 6 | frame.channel)

@@ -1,3 +1,5 @@
+import random
+
 const link = Link { spacecraft: 0xab, frame_size: 13 }
 
 fn written(frame: Frame) -> List<u8> {
@@ -20,6 +22,27 @@ fn resealed(at: Size, byte: u8) -> List<u8> {
 
 // This is the catalog's check value for CRC-16/IBM-3740, which CCSDS uses.
 expect checksum("123456789") == 0x29b1
+
+// The standard's shift register, a bit at a time.
+fn slow_checksum(bytes: [u8]) -> Int {
+  var register = 0xffff
+  for byte in bytes {
+    for bit in reverse 0..8 {
+      is_set = (register >> 15) != ((Int(byte) >> bit) & 1)
+      register = ((register << 1) & 0xffff) ^ (if is_set { 0x1021 } else { 0 })
+    }
+  }
+
+  register
+}
+
+test "the checksum is the standard's at every frame size" {
+  var rng = random.new(1)
+  for size in 11..=2048 {
+    bytes = rng.bytes(size - checksum_size)
+    expect checksum(bytes) == slow_checksum(bytes)
+  }
+}
 
 test "the format, worked by hand" {
   expect written(sample())[..15]

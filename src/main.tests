@@ -1,4 +1,5 @@
 // These tests run the real main on a simulated machine.
+import codec
 import server/scenarios {
   CommandResult, check_all_or_nothing, check_concurrent, read_file, read_file_bytes, run_command,
   write_file,
@@ -111,6 +112,26 @@ test "extract gives back what build was given" with scenarios {
     expect contents("out/instrument-0042.pkt") == camera()
     expect contents("out/instrument-0007.pkt") == magnetometer()
     expect read_file_bytes("out/instrument-2047.pkt") is none
+    expect read_file("out/requests.csv") == "channel,first,last,reason\n"
+  })
+}
+
+// Another encoder made these frames, so they have the idle fill that `build` never writes.
+const foreign_frames: List<Text> = [
+  "1acffc1d4045ffffff000000002ac0000000610007c06f4c",  // a packet, and half of the next header
+  "1acffc1d40450000000007fe555555555555555555553104",  // idle data, after the counter's wrap
+  "1acffc1d407f0000000007fe55555555555555555555b5d3",  // channel 63
+  "1acffc1d40450000010007ff00000e6e6f7274682d6ec47a",  // no packet begins
+  "1acffc1d40450000020000086f7274687765737407ffc38a",  // an idle packet begins
+  "1acffc1d40450000030007ffc0000005555555555555c49a",
+]
+
+test "extract reads a recording that build didn't make" with scenarios {
+  with_tool(() => {
+    write_file("pass", codec.from_hex(foreign_frames.join("")) else panic("it's hex"))
+    expect run_command("extract pass -o out --frame-size 20").exit_code == 0
+    expect contents("out/instrument-0042.pkt") == packet(42, "a")
+    expect contents("out/instrument-0007.pkt") == packet(7, "north-northwest")
     expect read_file("out/requests.csv") == "channel,first,last,reason\n"
   })
 }

@@ -80,7 +80,7 @@ fn Requests.add_holes(edit self, channel: Channel, order: [Counter], heard: Map<
 
   claim @gained(old self, channel, counter => hole_within(counter, order, order.size, heard))
 
-  var expected = order.first() else return
+  var expected = order[0]
   for index, counter in order {
     invariant if index == 0 { expected == order[0] } else { place(order[index - 1], expected) == 1 }
     invariant @gained(old self, channel, each => hole_within(each, order, index, heard))

@@ -33,9 +33,10 @@
   byte boundary.
 - Idle fill is a packet of instrument 2047, a frame whose pointer is 0x7FE, or a frame on channel 63.
   Channel 63's frames are never requested.
-- A packet whose size contradicts the later pointers is dropped. So is one whose version isn't 0,
-  along with the rest that begin in its frame. That gives exit code 1 but no request, since the
-  frames arrived as they were sent.
+- A packet that leaves its first frame is dropped if its size contradicts the later pointers. One
+  that lies in a single frame is kept whatever they say. A packet whose version isn't 0 is dropped,
+  along with the rest that begin in its frame. Bytes that are left over give exit code 1 but no
+  request, since the frames arrived as they were sent.
 - An instrument that uses several channels has the lowest channel's packets first in its file.
 - Packets' sequence counts aren't read. A packet that the probe sent twice, in different frames, is
   written twice.

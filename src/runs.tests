@@ -56,6 +56,11 @@ test "a packet whose size contradicts the pointers is left out" {
   expect starts(run_of(bytes, pointers)) == [0, 33, 40]
 }
 
+test "a packet that lies in one frame is kept, whatever the next pointer says" {
+  bytes = concat([packet(1, "aaaa"), "x".repeat(13), packet(1, "b")])
+  expect starts(run_of(bytes, [:first_packet(0), :no_start, :first_packet(3)])) == [0, 23]
+}
+
 test "after a header of the wrong version, the next pointer is used" {
   var bytes = stream()
   bytes[0] = 0x20

@@ -14,6 +14,12 @@
   gap in its counters, and doesn't request that gap as missing. The summary warns of the guess and
   names the gap, and the exit code is 1. If the guess is wrong, packets come out of order, and if
   there's no gap at all, the channel's last frame may be joined to its first.
+- **Should skipped bytes give exit code 1?** They don't, since most recordings have noise, and one
+  station's damage may be made good by another. So the code is 0 if a channel's last frames were
+  damaged and no packet was cut, or all of its frames were, or one recording has no good frame.
+- **Should a lone frame that's far from the rest of its channel be distrusted?** It isn't, since
+  nothing says how long a real loss can be. So a frame whose counter was damaged, and which passes
+  its checksum by chance, can repeat packets and add millions of frames to the requests.
 
 ## Rules that must always hold
 1. A packet is never assembled across a missing frame.
@@ -45,6 +51,9 @@
 - No frame is requested twice. The requests for a cut packet stop short of any frame that was heard,
   which only matters if the counters are scattered around their whole range.
 - `extract` needs a folder that's new or empty, in one that exists. It writes nothing if no recording
-  has a good frame.
+  has a good frame. An empty folder is replaced by a new one, which may lose its group and some of
+  its permissions, and so can't be named as `.` or through a link.
+- A run that's killed while it saves leaves a hidden, unfinished copy beside its output, until the
+  next run with that output removes it.
 - `build` replaces its output file. Files that are given for one channel are sent in that order, and
   channels take turns a frame at a time. An idle packet completes each channel's last frame.

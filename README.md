@@ -22,8 +22,10 @@ request again in requests.csv. When those arrive, extract again with their recor
 | `disputed` | Two copies pass their checksum and differ, so neither was used. |
 | `before_first`, `after_last` | A packet is cut at that end of what was heard. More frames may be missing beyond these. |
 
-The exit code is 0 if there's no sign of a loss, 1 if the results were saved but something was lost
-or a channel's order is a guess, 2 for a bad option or input, and 3 if output couldn't be written.
+The exit code is 0 if there's nothing to request and no broken packet, 1 if the results were saved
+but something was lost or a channel's order is a guess, 2 for a bad option or input, and 3 if output
+couldn't be written. Skipped bytes don't change it, so read the summary too: frames that are lost at
+either end of a channel may leave no other sign.
 
 ## An example
 Send five packets in small frames. The east station has a dropout and stops early, and the west one
@@ -53,8 +55,11 @@ Together they recover all five:
 ## Limits
 - The counter wraps, so the recordings that are extracted together have to lie within 8,388,608
   frames of each channel. `build` refuses to make more. If `extract` sees that they don't, it saves
-  what it finds, warns that the order is a guess, and exits with 1.
-- A CRC-16 passes about one badly damaged frame in 65,536. A second station's copy exposes it.
+  what it finds, warns that the order is a guess, and exits with 1. It can't always see that, since
+  a single gap of more than 8,388,608 frames looks like a shorter one the other way around.
+- A CRC-16 passes about one badly damaged frame in 65,536. A second station's copy exposes it,
+  unless the damage changed its channel or counter. It then passes for another frame, so its packets
+  may be written twice, and the millions of frames between it and the rest may be requested.
 - Everything is held in memory. Two recordings of 1 GB take about 4 seconds and 4.3 GB.
 
 ## What's proved
@@ -65,9 +70,9 @@ if it has a copy that passes its checksum, and no such copy differs.
 **Packets**
 - The packets that are recovered are exactly those that lie wholly in good consecutive frames, once
   each and in the order sent, however the frames were lost, repeated, shuffled or disputed, and
-  through the counter's wrap. That assumes that the good frames are ones that the probe sent, and
-  that a channel's counters lie within 8,388,608 frames. What counts as sent is defined in
-  src/transmissions.stet.
+  through the counter's wrap. That assumes that a channel's good frames are ones that the probe
+  sent, in a stretch of whole, well-formed packets that took at most 8,388,608 frames. What counts
+  as sent is defined in src/transmissions.stet.
 - Even without that, a disputed frame isn't used, each packet lies whole in frames with consecutive
   counters, no two share a byte, and each that's found is filed once.
 - An instrument's file has its own packets and nothing else. Idle packets, frames of idle data and
@@ -78,6 +83,8 @@ if it has a copy that passes its checksum, and no such copy differs.
   the disputed frames are requested as `disputed`.
 - If a channel's counters lie within 8,388,608 frames, its `missing` frames are exactly those that
   nobody heard, between two that somebody did.
+- A channel's order is marked as a guess exactly when its counters don't lie within 8,388,608
+  frames, and the result then doesn't count as complete.
 
 **Frames**
 - Frames are written and read by the layout in src/frames.stet, with one checksum function for both.
@@ -95,8 +102,8 @@ if it has a copy that passes its checksum, and no such copy differs.
 
 ## What's only tested
 - That the checksum is CCSDS's CRC-16. No proof can say that a frame which passes it is undamaged.
-- Which frames are requested as `before_first` and `after_last`, the summary's numbers, and the exit
-  code.
+- Which frames are requested as `before_first` and `after_last`, the summary's numbers and
+  warnings, and the exit code.
 - That `build` refuses a file that isn't whole packets with the right message, that its channels
   take turns, and that it writes no frame twice.
 - The way between memory and the disk: passing on the options and each input file, the files' names,

@@ -177,6 +177,8 @@ fn pour(
   spec var sent = List<Frame>()
   for turn in 0..turn_count {
     invariant link.spells_all(recording, sent) and all_belong(sent, streams, link, first)
+
+    // Each channel has sent a frame in every turn so far, until it ran out.
     invariant every channel, stream in streams {
       has_first(sent, channel, min(turn, stream.bytes.size / data_size), first)
     }

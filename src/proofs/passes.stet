@@ -54,12 +54,4 @@ proof fn ends_show_the_span(order: [Counter], heard: Map<Counter, Heard>, copies
     == (order.is_empty() or place(order[0], order[order.size - 1]) < 8_388_608)
 
   prove every frame in copies { order.has(frame.counter) }
-
-  if order.first() is some(first) {
-    last = order[order.size - 1]
-    prove is_heard(copies, first) and is_heard(copies, last)
-    prove if place(first, last) < 8_388_608 { fit_in_span(first, copies) }
-  } else {
-    prove fit_in_span(0, copies)
-  }
 }

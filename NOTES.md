@@ -1,25 +1,11 @@
 # Notes
 
 ## Open questions
-- **Which format does the probe use?** SPEC.md gives none, so this uses CCSDS space packets in AOS
-  frames. Their 24-bit counter was chosen over the TM frame's 8 bits, with which a loss of exactly
-  256 frames would look like no loss.
-- **What if two copies of a frame both pass their checksum, and differ?** Neither is trusted, however
-  many copies agree with it, and the frame is requested again. It stays disputed until the recording
-  with the wrong copy is left out. A vote could join packets from before and after a counter reset.
-- **What should be requested at the ends of a pass?** Nothing says where a channel began or ended, so
-  only the frames that a cut packet shows to exist are requested there.
-- **Should `extract` refuse a channel whose counters span more than 8,388,608 frames?** It doesn't,
-  since one stray frame could then cost a whole pass. It takes the channel to begin after the widest
-  gap in its counters, and doesn't request that gap as missing. The summary warns of the guess and
-  names the gap, and the exit code is 1. If the guess is wrong, packets come out of order, and if
-  there's no gap at all, the channel's last frame may be joined to its first.
-- **Should skipped bytes give exit code 1?** They don't, since most recordings have noise, and one
-  station's damage may be made good by another. So the code is 0 if a channel's last frames were
-  damaged and no packet was cut, or all of its frames were, or one recording has no good frame.
-- **Should a lone frame that's far from the rest of its channel be distrusted?** It isn't, since
-  nothing says how long a real loss can be. So a frame whose counter was damaged, and which passes
-  its checksum by chance, can repeat packets and add millions of frames to the requests.
+- **Should `--raw` distrust a frame that passes every check, but overlaps another?** It doesn't, since
+  a frame that lost only its last bit has to be found, and looks just like one that slipped in its
+  middle and passes its checksum by chance. So rules 9 and 10 hold only as far as the checksum can
+  tell. Data that's crafted to pass for a frame can also be taken for one, with or without `--raw`,
+  where a recording is damaged or begins in the middle of a frame.
 
 ## Rules that must always hold
 1. A packet is never assembled across a missing frame.
@@ -31,12 +17,33 @@
    that some station received well is not.
 6. What `build` puts in frames, `extract` gives back byte for byte.
 7. No input is overwritten, and a run that fails leaves no half-written results.
+8. With `--raw`, a frame gives the same packets and requests at whatever bit it was heard, either way
+   up, randomized or not.
+9. With `--raw`, a slip or a flip costs only the frame that it falls in, and no packet is assembled
+   across that frame.
+10. `--raw` makes up no frame, and gives back byte for byte what `build` sent, with or without
+    `--randomize`.
 
 ## Other rules
 - A frame is good if its marker, version, spacecraft and checksum are right, and its pointer is
-  possible. Any other bytes are skipped, including a frame whose only damage is in its marker.
-- Frames have no insert zone, control field, randomizing or error-correcting code, and begin on a
-  byte boundary.
+  possible. Anything else is skipped. Without `--raw`, that includes a frame whose only damage is in
+  its marker, and one that's inverted, randomized or doesn't begin on a byte boundary.
+- With `--raw`, a frame may begin at any bit, and has to lie whole in its recording. Its marker may
+  have three wrong bits, and shows whether it's inverted. Its version bits then show whether it's
+  randomized. Nothing after the marker is repaired, and copies are compared once they're restored.
+- If a marker follows a good frame directly, no frame is looked for inside that one. Otherwise good
+  frames may overlap, as when one lost its last bit. Skipped bits are those in no good frame.
+- `build --randomize` XORs all that follows each marker with CCSDS's sequence, which restarts at each
+  frame. The checksum is worked out first, and is randomized too.
+- Frames have no insert zone, control field or error-correcting code.
+- If two copies of a frame pass their checksum and differ, neither is trusted, however many agree
+  with it. The frame stays disputed until the recording with the wrong copy is left out.
+- At the ends of a pass, only the frames that a cut packet shows to exist are requested.
+- A channel whose counters span more than 8,388,608 frames is taken to begin after the widest gap in
+  them, which isn't requested as missing. If that guess is wrong, packets come out of order, and if
+  there's no gap at all, the channel's last frame may be joined to its first.
+- Skipped bytes or bits don't change the exit code, even if one recording has no good frame.
+- A lone frame that's far from the rest of its channel is trusted.
 - Idle fill is a packet of instrument 2047, a frame whose pointer is 0x7FE, or a frame on channel 63.
   Channel 63's frames are never requested.
 - A packet that leaves its first frame is dropped if its size contradicts the later pointers. One

@@ -12,6 +12,7 @@ import ./extraction { Extraction }
 import ./frames { Frame, Link }
 import ./framing
 import ./instruments
+import ./randomizer
 import ./recordings
 
 // The only ways to change a file are two that save all or nothing.
@@ -40,6 +41,7 @@ type Command =
 data Build {
   sources: Sources,                   // a file of packets, and the channel that carries it
   first_counter: frames.Counter = 0,  // the counter of each channel's first frame
+  randomize: Bool,                    // randomize each frame, as a real link does
   out: cli.File,                      // the recording to write
 }
 
@@ -83,10 +85,11 @@ fn build(options: Build, link: Link) {
     }
   }
 
-  recording = framing.build(streams, link, options.first_counter) catch e {
+  var recording = framing.build(streams, link, options.first_counter) catch e {
     fail Failure.bad_input("{e}")
   }
 
+  if options.randomize { randomizer.randomize(edit recording, link) }
   io.save_or_print(out, add => add(recording)) catch e { fail Failure.not_saved("{e}") }
 }
 

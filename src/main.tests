@@ -52,6 +52,32 @@ test "the options reach the frames' headers, and extract reads them back" with s
   })
 }
 
+fn from_hex(parts: [Text]) -> List<u8> { codec.from_hex(parts.join("")) else panic("it's hex") }
+
+fn build_randomized() {
+  write_file("camera.pkt", from_hex([
+    "002a4008000860435263386575506b",
+    "002a005900084d3c523c437451715e",
+    "002a40360008633b733b5e60545f4d",
+    "002a40120008594434515c343e6574",
+  ]))
+
+  expect run_command("build --randomize --frame-size 20 -c 0=camera.pkt -o sent.bin")
+    == CommandResult {}
+}
+
+test "build randomizes all but the markers, if it's asked to" with scenarios {
+  with_tool(() => {
+    build_randomized()
+    randomized = contents("sent.bin")
+    expect randomized.starts_with(from_hex(["1acffc1dbf080ec09a0d70bc"]))
+
+    expect run_command("build --frame-size 20 -c 0=camera.pkt -o plain.bin") == CommandResult {}
+    mask = List.filled(4, u8(0)) + randomizer.sequence[..20]
+    expect List.filled_by(6 * 24, at => randomized[at] ^ mask[at % 24]) == contents("plain.bin")
+  })
+}
+
 test "build refuses bad input, and writes nothing" with scenarios {
   with_tool(() => {
     write_file("cut", camera()[..20])
@@ -128,7 +154,7 @@ const foreign_frames: List<Text> = [
 
 test "extract reads a recording that build didn't make" with scenarios {
   with_tool(() => {
-    write_file("pass", codec.from_hex(foreign_frames.join("")) else panic("it's hex"))
+    write_file("pass", from_hex(foreign_frames))
     expect run_command("extract pass -o out --frame-size 20").exit_code == 0
     expect contents("out/instrument-0042.pkt") == packet(42, "a")
     expect contents("out/instrument-0007.pkt") == packet(7, "north-northwest")

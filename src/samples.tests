@@ -8,3 +8,18 @@ pub fn packet(instrument: Int, body: [u8]) -> List<u8> {
   bytes.extend(body)
   bytes
 }
+
+// Each byte's highest bit comes first.
+pub fn bits_of(bytes: [u8]) -> List<Bool> {
+  List.filled_by(8 * bytes.size, at => ((bytes[at / 8] >> (7 - at % 8)) & 1) == 1)
+}
+
+// CCSDS's pseudo-random sequence, by its polynomial x^8 + x^7 + x^5 + x^3 + 1.
+pub fn sequence_bits(count: Size) -> List<Bool> {
+  var bits = List.filled(8, true)
+  for at in 0..count - 8 {
+    bits.push([7, 5, 3, 0].count(power => bits[at + power]) % 2 == 1)
+  }
+
+  bits
+}

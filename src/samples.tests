@@ -23,3 +23,21 @@ pub fn sequence_bits(count: Size) -> List<Bool> {
 
   bits
 }
+
+// Zeros complete the last byte.
+pub fn bytes_of(bits: [Bool]) -> List<u8> {
+  var bytes = List.filled(bits.size.ceil_div(8), u8(0))
+  for at, bit in bits {
+    if bit { bytes[at / 8] |= u8(0x80) >> (at % 8) }
+  }
+
+  bytes
+}
+
+pub fn inverted(bits: [Bool]) -> List<Bool> { bits.map(bit => not bit) }
+
+// Takes one frame, with its marker.
+pub fn randomized(bits: [Bool]) -> List<Bool> {
+  sequence = sequence_bits(bits.size - 32)
+  List.filled_by(bits.size, at => if at < 32 { bits[at] } else { bits[at] != sequence[at - 32] })
+}

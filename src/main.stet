@@ -13,6 +13,7 @@ import ./frames { Frame, Link }
 import ./framing
 import ./instruments
 import ./randomizer
+import ./raw
 import ./recordings
 
 // The only ways to change a file are two that save all or nothing.
@@ -46,6 +47,7 @@ data Build {
 }
 
 data Extract {
+  is_raw: Bool,   // find frames at any bit, even if they're inverted or randomized
   out: cli.File,  // the folder to create for the results
 }
 
@@ -54,7 +56,7 @@ type Sources = List<(framing.DataChannel, cli.File)> where it.size > 0
 
 Options is cli.Cli { command as "COMMAND" }
 Build is cli.Cli { sources as "-c --channel N=FILE", out as "-o --out FILE" }
-Extract is cli.Cli { out as "-o --out FOLDER" }
+Extract is cli.Cli { is_raw as "--raw", out as "-o --out FOLDER" }
 
 // Each case holds the message for the user.
 type Failure = bad_input(Text) | not_saved(Text)
@@ -93,8 +95,19 @@ fn build(options: Build, link: Link) {
   io.save_or_print(out, add => add(recording)) catch e { fail Failure.not_saved("{e}") }
 }
 
+// A recording that's ready to scan, and what was found while restoring it, if it was raw.
+data Input { recording: List<u8>, raw_tally: raw.Tally? }
+
+// A raw file's own bytes are dropped here, so that it takes no more memory than a clean one.
+fn read_recording(file: cli.File, is_raw: Bool, link: Link) -> Input {
+  contents = read_input(file)
+  if not is_raw { return Input { recording: contents, raw_tally: none } }
+  raw.Restored { recording, tally } = take raw.restore(contents, link)
+  Input { recording, raw_tally: tally }
+}
+
 // Returns whether there's no sign of a loss.
-fn extract(files: [cli.File], out: Path, link: Link) -> Bool {
+fn extract(files: [cli.File], out: Path, is_raw: Bool, link: Link) -> Bool {
   // There are as many scans as recordings, and each frame that they find is used. The results
   // that are judged are those saved.
   claim before extraction.extract(heard, _) {
@@ -110,16 +123,18 @@ fn extract(files: [cli.File], out: Path, link: Link) -> Bool {
       and any save_results(saved, _) returned _ { identical(saved, results) }
   }
 
-  contents = files.map(file => read_input(file))
+  inputs = files.map(file => read_recording(file, is_raw, link))
   var good_frames = List<Frame>(), summary = ""
   for index, file in files {
-    scan = recordings.scan(contents[index], link)
-    summary.add("{printf.replace_control_chars(file.text())}: {scan.summary()}\n")
+    scan = recordings.scan(inputs[index].recording, link)
+    counts = if inputs[index].raw_tally is some(tally) { tally.summary() } else { scan.summary() }
+    summary.add("{printf.replace_control_chars(file.text())}: {counts}\n")
     good_frames.extend(scan.good_frames)
   }
 
   if good_frames.is_empty() {
-    fail Failure.bad_input("no good frame was found. Check --frame-size and --spacecraft")
+    hint = if is_raw { "" } else { ", or try --raw" }
+    fail Failure.bad_input("no good frame was found. Check --frame-size and --spacecraft{hint}")
   }
 
   results = extraction.extract(good_frames, link)
@@ -163,7 +178,9 @@ fn run(options: Options) -> u8 {
       build(build_options, link)
       0
     }
-    :extract(files, Extract { out }) => if extract(files, out.path(), link) { 0 } else { 1 }
+    :extract(files, Extract { is_raw, out }) => {
+      if extract(files, out.path(), is_raw, link) { 0 } else { 1 }
+    }
   }
 }
 

@@ -240,13 +240,120 @@ test "extract says when a channel spans too many frames for their order to be kn
 test "extract refuses recordings that it can't use, and writes nothing" with scenarios {
   with_tool(() => {
     write_file("pass", sent())
-    nothing = refusal("no good frame was found. Check --frame-size and --spacecraft")
+    nothing = refusal("no good frame was found. Check --frame-size and --spacecraft, or try --raw")
     expect run_command("extract pass -o out") == nothing
     expect run_command("extract pass -o out --frame-size 20 --spacecraft 2") == nothing
     expect run_command("extract pass x -o out --frame-size 20")
       == refusal(`"x": no such file or folder`)
 
     expect read_file("out/requests.csv") is none
+  })
+}
+
+test "a randomized recording needs --raw, which gives back what build was given" with scenarios {
+  with_tool(() => {
+    build_randomized()
+    write_file("west.bin", from_hex(["33597fc3a8080000000000000005480100010c086a4c78067f"]))
+    expect run_command("extract --frame-size 20 sent.bin -o plain")
+      == refusal("no good frame was found. Check --frame-size and --spacecraft, or try --raw")
+
+    expect run_command("extract --raw --frame-size 20 sent.bin west.bin -o both") == CommandResult {
+      stdout: """
+        sent.bin: 6 good frames (0 inverted, 6 randomized, 0 with a damaged marker), 0 bits skipped
+        west.bin: 1 good frame (0 inverted, 0 randomized, 1 with a damaged marker), 8 bits skipped
+        channel 0: 6 frames, 0 to request, 0 bytes in broken packets
+        instrument 42: 4 packets
+
+        """,
+    }
+
+    expect contents("both/instrument-0042.pkt") == contents("camera.pkt")
+  })
+}
+
+test "a slip costs one frame, which is requested" with scenarios {
+  with_tool(() => {
+    write_file("slip.bin", from_hex([
+      "c6b37e03501016d481dfb400044a73d08000c8bbc8b93e2fc6",
+      "b37d47501016d4820a7400024a786a4000cca042203b0e235d",
+      "ed83a8080b6a413629000125342520007a6621c5a32161",
+    ]))
+
+    expect run_command("extract --raw --frame-size 20 slip.bin -o out") == CommandResult {
+      exit_code: 1,
+      stdout: """
+        slip.bin: 2 good frames (0 inverted, 0 randomized, 2 with a damaged marker), 200 bits skipped
+        channel 0: 2 frames, 1 to request, 0 bytes in broken packets
+        instrument 297: 2 packets
+
+        """,
+    }
+  })
+}
+
+test "a marker may have three wrong bits, but not four" with scenarios {
+  with_tool(() => {
+    write_file("markers.bin", from_hex([
+      "62180171206ee886922ef3a1b595546e2c25d3a81b2e161f05",
+      "667e0e2035101921693000097cdebe0001c6b24f48ed858d67",
+      "7e0a2035101921cd8800057cecb18001c3807907615c39",
+    ]))
+
+    expect run_command("extract --raw --frame-size 20 markers.bin -o out") == CommandResult {
+      exit_code: 1,
+      stdout: """
+        markers.bin: 2 good frames (1 inverted, 1 randomized, 2 with a damaged marker), 200 bits skipped
+        channel 42: 2 frames, 1 to request, 0 bytes in broken packets
+        instrument 761: 2 packets
+
+        """,
+    }
+  })
+}
+
+test "a flip between frames costs nothing" with scenarios {
+  with_tool(() => {
+    write_file("flip.bin", from_hex([
+      "30567f606a021208e888be4000d7936c50001d59cbaf37471e",
+      "53003e240f5b022772477436321f25e584b1145f191c3d6d",
+    ]))
+
+    expect run_command("extract --raw --frame-size 20 flip.bin -o out") == CommandResult {
+      stdout: """
+        flip.bin: 2 good frames (1 inverted, 1 randomized, 1 with a damaged marker), 9 bits skipped
+        channel 2: 2 frames, 0 to request, 0 bytes in broken packets
+        instrument 754: 2 packets
+
+        """,
+    }
+  })
+}
+
+test "raw copies are compared once they're restored" with scenarios {
+  with_tool(() => {
+    write_file("east.bin", from_hex([
+      "3e53003e240c29132b5b3274374c71f2a584b072784215505e",
+      "53003e240c29132b462f74374c7f6ce584b3423d6414de9e53",
+      "003e240c29132b7f2474364c7473e584b2104fda8c5206",
+    ]))
+
+    write_file("west.bin", from_hex(["d6b37d07501d5803745a5a0007452d1f4000e0b985d88b013e"]))
+    expect run_command("extract --raw --frame-size 20 east.bin west.bin -o out") == CommandResult {
+      exit_code: 1,
+      stdout: """
+        east.bin: 3 good frames (3 inverted, 3 randomized, 0 with a damaged marker), 8 bits skipped
+        west.bin: 1 good frame (0 inverted, 0 randomized, 1 with a damaged marker), 8 bits skipped
+        channel 53: 2 frames, 1 to request, 0 bytes in broken packets
+        instrument 1300: 2 packets
+
+        """,
+    }
+
+    expect contents("out/requests.csv").ends_with(",disputed\n")
+    expect run_command("extract --raw --spacecraft 2 --frame-size 20 east.bin -o other")
+      == refusal("no good frame was found. Check --frame-size and --spacecraft")
+
+    expect read_file("other/requests.csv") is none
   })
 }
 

@@ -1,6 +1,9 @@
+import random
+import ./extraction
 import ./frames { Frame }
+import ./framing
 import ./recordings
-import ./samples { bits_of, bytes_of, inverted, randomized }
+import ./samples { bits_of, bytes_of, inverted, packet, randomized }
 
 // Each frame takes 192 bits.
 const link = Link { spacecraft: 1, frame_size: 20 }
@@ -120,4 +123,141 @@ test "the summary has every count" {
   expect Tally { good: 4000, inverted: 1000, randomized: 2000, damaged_markers: 3000 }.summary()
     == "4,000 good frames (1,000 inverted, 2,000 randomized, 3,000 with a damaged marker), "
       + "0 bits skipped"
+}
+
+// What a receiver's clock or lock can do at a bit.
+type Fault = gains_zero | gains_one | loses | flips
+
+fn Fault.strike(self, heard: [Bool], at: Size) -> List<Bool> {
+  heard[..at] + match self {
+    :gains_zero => [false] + heard[at..]
+    :gains_one => [true] + heard[at..]
+    :loses => copy heard[at + 1..]
+    :flips => inverted(heard[at..])
+  }
+}
+
+// Returns instrument 1's file and requests.csv.
+fn results_of(clean: [u8]) -> (List<u8>, Text) {
+  results = extraction.extract(recordings.scan(clean, link).good_frames, link)
+  (results.files.by_instrument[1].bytes, results.requests.csv())
+}
+
+test "a slip or a flip at any bit of a frame costs no other, and no packet crosses it" {
+  // Each packet fills two frames, and the fault is in the second packet's last.
+  packets = ["a", "b", "c"].map(letter => packet(1, letter.repeat(14)))
+  var stream = framing.Stream()
+  stream.add_file(packets.join([]))
+  var recording = framing.build(Map.of_pairs([(framing.DataChannel(0), stream)]), link, 0)
+  if each(false, true) { randomizer.randomize(edit recording, link) }
+  heard = bits_of(recording)
+
+  header = "channel,first,last,reason\n"
+  fault = each(Fault.all)
+  for at in 3 * 192..4 * 192 {
+    struck = fault.strike(heard, at)
+
+    // A fault at the frame's very edge may leave it whole.
+    is_whole = [-1, 0, 1].any(shift => modeled_at(struck, 3 * 192 + shift, link) is not none)
+    if 3 * 192 + 32 <= at < 4 * 192 - 16 { expect not is_whole }
+    expect results_of(restore(bytes_of(struck), link).recording)
+      == if is_whole {
+        (packets.join([]), header)
+      } else {
+        (packets[0] + packets[2], header + "0,3,3,missing\n")
+      }
+  }
+}
+
+// The rest of this file compares `restore` with a model, which tries every way at every bit.
+
+const marker_as_sent = bits_of([0x1a, 0xcf, 0xfc, 0x1d])
+
+// Returns the frame that begins here as it was sent, and how it was heard.
+fn modeled_at(heard: [Bool], start: Size, agreed: Link) -> (List<u8>, Way)? {
+  end = start + 32 + 8 * agreed.frame_size
+  if end > heard.size { return none }
+  for is_inverted in [false, true] {
+    var wrong = 0
+    for at, bit in marker_as_sent { wrong += Int((heard[start + at] != is_inverted) != bit) }
+    if wrong > 3 { continue }
+
+    upright = if is_inverted { inverted(heard[start..end]) } else { copy heard[start..end] }
+    for is_randomized in [false, true] {
+      plain = if is_randomized { randomized(upright) } else { upright }
+      bytes = bytes_of(marker_as_sent + plain[32..])
+      if agreed.read(bytes) is not none {
+        return (bytes, Way { is_inverted, is_randomized, has_damaged_marker: wrong > 0 })
+      }
+    }
+  }
+
+  none
+}
+
+fn modeled(heard: [Bool], agreed: Link) -> Restored {
+  var recording = List<u8>(), ways = List<Way>(), is_skipped = List.filled(heard.size, true)
+  for start in 0..heard.size {
+    (bytes, way) = modeled_at(heard, start, agreed) else continue
+    recording.extend(bytes)
+    ways.push(way)
+    is_skipped[start..start + 8 * bytes.size].fill(false)
+  }
+
+  tally = Tally {
+    good: ways.size,
+    inverted: ways.count(way => way.is_inverted),
+    randomized: ways.count(way => way.is_randomized),
+    damaged_markers: ways.count(way => way.has_damaged_marker),
+    skipped_bits: is_skipped.count(each => each),
+  }
+
+  Restored { recording, tally }
+}
+
+type WrongBits = Int where 0 <= it <= 4
+
+// What the receiver makes of one frame.
+data Reception {
+  is_inverted: Bool,
+  is_randomized: Bool,
+  wrong_bits: WrongBits,
+  follows_noise: Bool,
+  fault: Fault?,
+}
+
+type Pass = List<Reception> where it.size <= 8
+
+fn Reception.hear(self, frame: [u8], edit rng: random.Rng) -> List<Bool> {
+  var places = List.filled_by(32, at => at)
+  rng.shuffle(edit places)
+  var heard = with_wrong_bits(bits_of(frame), places[..@wrong_bits])
+  if @is_randomized { heard = randomized(heard) }
+  if @is_inverted { heard = inverted(heard) }
+  if @fault is some(fault) {
+    // The edges are where frames come to overlap.
+    at = [rng.below(heard.size), rng.below(32), heard.size - 1 - rng.below(4)][rng.below(3)]
+    heard = fault.strike(heard, at)
+  }
+
+  noise = List.filled_by(if @follows_noise { rng.below(100) } else { 0 }, _ => rng.chance(0.5))
+  noise + heard
+}
+
+test "restoring agrees with a model, and finds each frame that was spared" (pass: Pass, seed: u32) {
+  var rng = random.new(seed), heard = List<Bool>(), spared = List<List<u8>>()
+  frame_size = if rng.chance(0.9) { 11 + rng.below(30) } else { [256, 1115, 2048][rng.below(3)] }
+  agreed = Link { spacecraft: rng.below(256), frame_size }
+  for counter, reception in pass {
+    var bytes = List<u8>()
+    data = rng.bytes(agreed.data_size())
+    agreed.write(Frame { channel: rng.below(64), counter, pointer: :no_start, data }, edit bytes)
+    heard.extend(reception.hear(bytes, edit rng))
+    if reception.fault is none and reception.wrong_bits <= 3 { spared.push(bytes) }
+  }
+
+  raw = bytes_of(heard)
+  restored = restore(raw, agreed)
+  expect restored == modeled(bits_of(raw), agreed)
+  for bytes in spared { expect restored.recording.contains(bytes) }
 }

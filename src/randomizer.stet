@@ -19,10 +19,42 @@ fn generate() -> [u8; 2048] {
   bytes
 }
 
-// Randomizes a recording that's whole frames, end to end. The markers stay as they are.
+// What the byte at `offset` in a recorded frame is XORed with. The marker stays as it is.
+pub spec fn mask(offset: Int) -> u8 { sequence.get(offset - 4) else 0 }
+
+pub spec fn is_randomized(after: [u8], before: [u8], link: Link) -> Bool {
+  after.size == before.size
+    and every at, byte in before { after[at] == byte ^ mask(at % link.recorded_size()) }
+}
+
+// Randomizes a recording that's whole frames, end to end.
 pub fn randomize(edit recording: [u8], link: Link) {
+  require recording.size % link.recorded_size() == 0
+
+  claim is_randomized(recording, old recording, link)
+
   for index in 0..recording.size / link.recorded_size() {
+    invariant every at, byte in old recording {
+      recording[at]
+        == if at < index * link.recorded_size() {
+          byte ^ mask(at % link.recorded_size())
+        } else {
+          byte
+        }
+    }
+
     start = index * link.recorded_size() + frames.marker.size
-    for offset in 0..link.frame_size { recording[start + offset] ^= sequence[offset] }
+    prove every at in start - 4..start + link.frame_size {
+      at % link.recorded_size() == at - start + 4
+    }
+
+    for offset in 0..link.frame_size {
+      invariant every at, byte in old recording {
+        recording[at]
+          == if at < start + offset { byte ^ mask(at % link.recorded_size()) } else { byte }
+      }
+
+      recording[start + offset] ^= sequence[offset]
+    }
   }
 }

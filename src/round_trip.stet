@@ -4,6 +4,8 @@ import ./frames { Counter, Frame, Link }
 import ./framing { DataChannel, Stream, are_sent_for, build }
 import ./instruments { share }
 import ./packets { Instrument }
+import ./randomizer
+import ./raw
 import ./recordings { scan }
 import ./transmissions { Transmission }
 
@@ -29,7 +31,59 @@ pub proof fn what_is_built_comes_back(
   claim extract(scan(recording, link).good_frames, link).files.contents(instrument)
     == range_list(0, 63).flat_map(channel => share(packets_on(streams, channel), instrument))
 
-  heard = scan(recording, link).good_frames
+  frames_come_back(scan(recording, link).good_frames, streams, link, first, instrument)
+}
+
+// Rules 8 and 9: the claims on `raw.restore` hold for the frames that `extract` is given.
+pub proof fn restored_frames_are_found(heard: List<u8>, link: Link) {
+  require raw.restore(heard, link) returns _
+    and scan(raw.restore(heard, link).recording, link) returns _
+
+  claim raw.are_right(scan(raw.restore(heard, link).recording, link).good_frames, heard, link)
+}
+
+// Rule 10: the same as rule 6, when the recording is read as a raw one, randomized or not.
+pub proof fn what_is_built_comes_back_raw(
+  streams: Streams,
+  link: Link,
+  first: Counter,
+  recording: List<u8>,
+  heard: List<u8>,
+  instrument: Instrument,
+) {
+  require build(streams, link, first) returns built and built == recording
+  require heard == recording or randomizer.is_randomized(heard, recording, link)
+  require raw.restore(heard, link) returns _
+    and scan(raw.restore(heard, link).recording, link) returns _
+    and extract(scan(raw.restore(heard, link).recording, link).good_frames, link) returns _
+
+  claim extract(scan(raw.restore(heard, link).recording, link).good_frames, link).files
+      .contents(instrument)
+    == range_list(0, 63).flat_map(channel => share(packets_on(streams, channel), instrument))
+
+  found = scan(raw.restore(heard, link).recording, link).good_frames
+  restored_frames_are_found(heard, link)
+  prove every sent: List<Frame> {
+    if link.spells_all(recording, sent) { found == sent }
+  } by {
+    raw.clean_is_undamaged(heard, recording, sent, link)
+  }
+
+  frames_come_back(found, streams, link, first, instrument)
+}
+
+proof fn frames_come_back(
+  heard: [Frame],
+  streams: Streams,
+  link: Link,
+  first: Counter,
+  instrument: Instrument,
+) {
+  require are_sent_for(heard, streams, link, first) and extract(heard, link) returns _
+
+  claim extract(heard, link).files.contents(instrument)
+    == range_list(0, 63).flat_map(channel => share(packets_on(streams, channel), instrument))
+
   results = extract(heard, link)
   prove results.files.given
     == range_list(0, 63).flat_map(channel => found_in(on_channel(heard, channel)))

@@ -92,3 +92,20 @@ proof fn overlap_moves_on(first: u32, last: u32, next: u8, distance: Int) {
     cases distance
   }
 }
+
+pub proof fn aligned_byte(bytes: [u8], index: Int) {
+  require 0 <= index < bytes.size
+
+  claim byte(bytes, 8 * index) == bytes[index]
+
+  straddles(bytes, index, 0)
+}
+
+pub proof fn aligned_word(bytes: [u8], index: Int) {
+  require 0 <= index <= bytes.size - 4
+
+  claim word(bytes, 8 * index)
+    == joined(bytes[index], bytes[index + 1], bytes[index + 2], bytes[index + 3])
+
+  word_straddles(bytes, index, 0)
+}

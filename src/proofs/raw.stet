@@ -174,3 +174,71 @@ proof fn next_marker_is_next_frame(
   markers_are_apart(raw, lead)
   markers_are_apart(raw, start)
 }
+
+// A recording that's whole frames is an undamaged raw one, and so is its randomized copy.
+pub proof fn clean_is_undamaged(raw: [u8], clean: [u8], sent: [Frame], link: Link) {
+  require link.spells_all(clean, sent)
+  require raw == clean or randomizer.is_randomized(raw, clean, link)
+
+  claim is_undamaged(raw, 0, sent, link)
+
+  prove every index, frame in sent {
+    holds(raw, index * (8 * link.recorded_size()), frame, link)
+  } by {
+    start = index * link.recorded_size()
+    prove link.spells(clean, start, frame)
+    prove every offset in 0..link.recorded_size() {
+      (start + offset) % link.recorded_size() == offset
+    }
+
+    clean_frame_is_held(raw, clean, start, raw != clean, frame, link)
+  }
+}
+
+proof fn clean_frame_is_held(
+  raw: [u8],
+  clean: [u8],
+  start: Int,
+  is_randomized: Bool,
+  frame: Frame,
+  link: Link,
+) {
+  require link.spells(clean, start, frame) and raw.size == clean.size
+  require 0 <= start <= clean.size - link.recorded_size()
+  require every offset in 0..link.recorded_size() {
+    raw[start + offset]
+      == clean[start + offset] ^ (if is_randomized { randomizer.mask(offset) } else { 0 })
+  }
+
+  claim holds(raw, 8 * start, frame, link)
+
+  bits.aligned_word(raw, start)
+  prove every offset in 0..4 { raw[start + offset] == frames.marker[offset] }
+  prove raw[start] == 0x1a
+    and raw[start + 1] == 0xcf
+    and raw[start + 2] == 0xfc
+    and raw[start + 3] == 0x1d
+  prove bits.word(raw, 8 * start) == 0x1acf_fc1d
+  restored = as_sent(raw, 8 * start, false, is_randomized, link)
+  prove every offset in 0..link.frame_size {
+    restored[4 + offset] == clean[start + 4 + offset]
+  } by {
+    bits.aligned_byte(raw, start + 4 + offset)
+    mask = if is_randomized { randomizer.mask(4 + offset) } else { 0 }
+    masks_cancel(clean[start + 4 + offset], mask)
+    prove restored[4 + offset] == bits.byte(raw, 8 * start + 32 + 8 * offset) ^ 0 ^ mask
+    prove raw[start + (4 + offset)]
+      == clean[start + (4 + offset)] ^ (if is_randomized { randomizer.mask(4 + offset) } else { 0 })
+  }
+
+  prove every offset in 0..link.recorded_size() { restored[offset] == clean[start + offset] } by {
+    if offset >= 4 {
+      prove restored[4 + (offset - 4)] == clean[start + 4 + (offset - 4)]
+    }
+  }
+
+  prove restored == clean[start..start + link.recorded_size()]
+  prove link.spells(restored, 0, frame)
+}
+
+proof fn masks_cancel(byte: u8, mask: u8) { claim byte ^ mask ^ 0 ^ mask == byte by bits }

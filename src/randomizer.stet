@@ -44,17 +44,6 @@ pub fn randomize(edit recording: [u8], link: Link) {
     }
 
     start = index * link.recorded_size() + frames.marker.size
-    prove every at in start - 4..start + link.frame_size {
-      at % link.recorded_size() == at - start + 4
-    }
-
-    for offset in 0..link.frame_size {
-      invariant every at, byte in old recording {
-        recording[at]
-          == if at < start + offset { byte ^ mask(at % link.recorded_size()) } else { byte }
-      }
-
-      recording[start + offset] ^= sequence[offset]
-    }
+    for offset in 0..link.frame_size { recording[start + offset] ^= sequence[offset] }
   }
 }

@@ -113,7 +113,6 @@ fn has_marker_at(raw: [u8], at: Size) -> Bool {
   claim result == is_marked(raw, at)
 
   if at > 8 * raw.size - marker_bits { return false }
-  proof distance_shows_marker(bits.word(raw, at))
   distance = marker_distance(raw, at)
   distance <= max_wrong_bits or distance >= marker_bits - max_wrong_bits
 }
@@ -142,7 +141,6 @@ fn way_at(raw: [u8], start: Size) -> Way? {
 
   claim is_only_way(result, raw, start)
 
-  proof distance_shows_marker(bits.word(raw, start))
   proof version_shows_way(bits.byte(raw, start + 32))
   distance = marker_distance(raw, start)
   is_inverted = distance > max_wrong_bits

@@ -62,7 +62,6 @@ pub proof fn what_is_built_comes_back_raw(
     == range_list(0, 63).flat_map(channel => share(packets_on(streams, channel), instrument))
 
   found = scan(raw.restore(heard, link).recording, link).good_frames
-  restored_frames_are_found(heard, link)
   prove every sent: List<Frame> {
     if link.spells_all(recording, sent) { found == sent }
   } by {

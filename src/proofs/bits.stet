@@ -11,10 +11,7 @@ spec fn across(high: u8, low: u8, shift: Int) -> u8 {
 proof fn straddles(bytes: [u8], index: Int, shift: Int) {
   require 0 <= index, 0 <= shift < 8
 
-  claim byte(bytes, 8 * index + shift)
-      == across(item(bytes, index), item(bytes, index + 1), shift) by {
-    cases shift
-  }
+  claim byte(bytes, 8 * index + shift) == across(item(bytes, index), item(bytes, index + 1), shift)
 }
 
 proof fn word_straddles(bytes: [u8], index: Int, shift: Int) {
@@ -68,6 +65,8 @@ pub proof fn words_overlap(bytes: [u8], at: Int, distance: Int) {
   if distance > 0 {
     last = at + distance - 1
     words_overlap(bytes, at, distance - 1)
+
+    // Each of the word's bytes moves on by a bit, and so the word does.
     byte_moves_on(bytes, last)
     byte_moves_on(bytes, last + 8)
     byte_moves_on(bytes, last + 16)
@@ -106,6 +105,4 @@ pub proof fn aligned_word(bytes: [u8], index: Int) {
 
   claim word(bytes, 8 * index)
     == joined(bytes[index], bytes[index + 1], bytes[index + 2], bytes[index + 3])
-
-  word_straddles(bytes, index, 0)
 }

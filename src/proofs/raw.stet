@@ -7,10 +7,6 @@ spec fn is_marked(raw: [u8], at: Int) -> Bool {
   0 <= at <= 8 * raw.size - 32 and is_any_marker(bits.word(raw, at))
 }
 
-proof fn distance_shows_marker(word: u32) {
-  claim is_marker(word, true) == ((word ^ 0x1acf_fc1d).count_ones() >= 29) by bits
-}
-
 proof fn frames_are_marked(raw: [u8], at: Int, frame: Frame, link: Link) {
   about holds
   claim if holds(raw, at, frame, link) {
@@ -186,11 +182,6 @@ pub proof fn clean_is_undamaged(raw: [u8], clean: [u8], sent: [Frame], link: Lin
     holds(raw, index * (8 * link.recorded_size()), frame, link)
   } by {
     start = index * link.recorded_size()
-    prove link.spells(clean, start, frame)
-    prove every offset in 0..link.recorded_size() {
-      (start + offset) % link.recorded_size() == offset
-    }
-
     clean_frame_is_held(raw, clean, start, raw != clean, frame, link)
   }
 }

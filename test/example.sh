@@ -1,5 +1,5 @@
 #!/bin/sh
-# Runs README.md's example with the built program, $PROGRAM. It runs in an empty folder.
+# Runs README.md's examples with the built program, $PROGRAM. It runs in an empty folder.
 set -eu
 framex() { "$PROGRAM" "$@"; }
 
@@ -24,3 +24,23 @@ END
 
 framex extract --frame-size 20 east.bin west.bin -o both
 cmp camera.pkt both/instrument-0042.pkt
+
+# The raw example.
+framex build --randomize --frame-size 20 -c 0=camera.pkt -o link.bin
+python3 - > raw.bin <<'END'
+import sys
+bits = ''.join(f'{byte:08b}' for byte in open('link.bin', 'rb').read())
+bits = '101' + bits[:500] + bits[501:960] + bits[960:].translate({48: 49, 49: 48}) + '000000'
+sys.stdout.buffer.write(int(bits, 2).to_bytes(len(bits) // 8, 'big'))
+END
+
+code=0
+framex extract --raw --frame-size 20 raw.bin -o heard > summary || code=$?
+test "$code" = 1
+diff - summary <<END
+raw.bin: 8 good frames (4 inverted, 8 randomized, 0 with a damaged marker), 200 bits skipped
+channel 0: 8 frames, 1 to request, 5 bytes in broken packets
+instrument 42: 4 packets
+END
+printf 'channel,first,last,reason\n0,2,2,missing\n' | diff - heard/requests.csv
+{ head -c 15 camera.pkt; tail -c 45 camera.pkt; } | cmp - heard/instrument-0042.pkt

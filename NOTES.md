@@ -5,7 +5,8 @@
   a frame that lost only its last bit has to be found, and looks just like one that slipped in its
   middle and passes its checksum by chance. So rules 9 and 10 hold only as far as the checksum can
   tell. Data that's crafted to pass for a frame can also be taken for one, with or without `--raw`,
-  where a recording is damaged or begins in the middle of a frame.
+  where a recording is damaged or begins in the middle of a frame. If a marker is crafted to follow
+  it, it hides the real frame that it overlaps.
 
 ## Rules that must always hold
 1. A packet is never assembled across a missing frame.

@@ -3,14 +3,15 @@
 Recovers a probe's instrument packets from damaged recordings of its frames, and builds such frames.
 Build it with `stet build`, and put tmp/main on your PATH as `framex`.
 
-    framex build -c CHANNEL=FILE... -o RECORDING [--first-counter N]
-    framex extract RECORDING... -o FOLDER
+    framex build -c CHANNEL=FILE... -o RECORDING [--first-counter N] [--randomize]
+    framex extract RECORDING... -o FOLDER [--raw]
 
 Both take `--frame-size` (1115 by default) and `--spacecraft` (1), which have to match.
 
 `build` pours files of CCSDS space packets into AOS frames, on channels 0 to 62. Each frame has a
 sync marker, a 24-bit counter, a first-packet pointer and a CRC-16. The layouts are at the top of
-src/packets.stet and src/frames.stet.
+src/packets.stet and src/frames.stet. `--randomize` XORs all that follows each marker with CCSDS's
+pseudo-random sequence, as a real link does.
 
 `extract` combines any number of recordings, in any order, and creates a folder. That has each
 instrument's packets, with their headers, in a file such as instrument-0042.pkt, and the frames to
@@ -24,8 +25,8 @@ request again in requests.csv. When those arrive, extract again with their recor
 
 The exit code is 0 if there's nothing to request and no broken packet, 1 if the results were saved
 but something was lost or a channel's order is a guess, 2 for a bad option or input, and 3 if output
-couldn't be written. Skipped bytes don't change it, so read the summary too: frames that are lost at
-either end of a channel may leave no other sign.
+couldn't be written. Skipped bytes or bits don't change it, so read the summary too: frames that are
+lost at either end of a channel may leave no other sign.
 
 ## An example
 Send five packets in small frames. The east station has a dropout and stops early, and the west one
@@ -52,6 +53,37 @@ Together they recover all five:
     framex extract --frame-size 20 east.bin west.bin -o both
     cmp camera.pkt both/instrument-0042.pkt
 
+## Raw recordings
+`extract --raw` reads each recording as the bits that a receiver wrote. A frame may begin at any bit,
+be inverted or randomized, and have up to three wrong bits in its marker. Each frame is judged by
+itself, and nothing after its marker is repaired.
+
+Here the receiver starts three bits early, loses a bit in the third frame, and locks upside down
+after the fifth:
+
+    framex build --randomize --frame-size 20 -c 0=camera.pkt -o link.bin
+    python3 - > raw.bin <<'END'
+    import sys
+    bits = ''.join(f'{byte:08b}' for byte in open('link.bin', 'rb').read())
+    bits = '101' + bits[:500] + bits[501:960] + bits[960:].translate({48: 49, 49: 48}) + '000000'
+    sys.stdout.buffer.write(int(bits, 2).to_bytes(len(bits) // 8, 'big'))
+    END
+
+Only the frame with the slip is lost:
+
+    $ framex extract --raw --frame-size 20 raw.bin -o heard
+    raw.bin: 8 good frames (4 inverted, 8 randomized, 0 with a damaged marker), 200 bits skipped
+    channel 0: 8 frames, 1 to request, 5 bytes in broken packets
+    instrument 42: 4 packets
+    $ cat heard/requests.csv
+    channel,first,last,reason
+    0,2,2,missing
+
+A raw recording of 1 GB, with a tenth of it noise and a thousand slips and flips, takes 6 to 10
+seconds and 3.2 GB. A clean one takes about 3 seconds and 3.3 GB without `--raw`. Noise costs the
+most, at 15 to 20 seconds for 1 GB of nothing else. Small frames are slower with or without `--raw`:
+1 GB of the smallest takes about 35 seconds and 8.3 GB.
+
 ## Limits
 - The counter wraps, so the recordings that are extracted together have to lie within 8,388,608
   frames of each channel. `build` refuses to make more. If `extract` sees that they don't, it saves
@@ -59,13 +91,17 @@ Together they recover all five:
   a single gap of more than 8,388,608 frames looks like a shorter one the other way around.
 - A CRC-16 passes about one badly damaged frame in 65,536. A second station's copy exposes it,
   unless the damage changed its channel or counter. It then passes for another frame, so its packets
-  may be written twice, and the millions of frames between it and the rest may be requested.
+  may be written twice, and the millions of frames between it and the rest may be requested. A
+  frame with a slip in it is badly damaged, so a thousand slips let one through a few times in 100.
+- Data that's crafted to pass for a frame can be taken for one, where a recording is damaged or
+  begins in the middle of a frame. With `--raw`, each frame that's found is copied, so a recording
+  that's crafted to hold many overlapping frames can take many times its size in memory.
 - Everything is held in memory. Two recordings of 1 GB take about 4 seconds and 4.3 GB.
 
 ## What's proved
-The main claims are on `extract` in src/extraction.stet, on `build` in src/framing.stet, and in
-src/round_trip.stet. They're about values in memory, in calls that return. Below, a frame is *good*
-if it has a copy that passes its checksum, and no such copy differs.
+The main claims are on `extract` in src/extraction.stet, on `build` in src/framing.stet, on
+`restore` in src/raw.stet, and in src/round_trip.stet. They're about values in memory, in calls that
+return. Below, a frame is *good* if it has a copy that passes its checksum, and no such copy differs.
 
 **Packets**
 - The packets that are recovered are exactly those that lie wholly in good consecutive frames, once
@@ -94,6 +130,17 @@ if it has a copy that passes its checksum, and no such copy differs.
   its frames meets the assumption above, and from all of them, `extract` gives each instrument its
   packets back byte for byte.
 
+**Raw recordings**
+- Each frame that `--raw` finds lies whole at some bit of the recording, has at most three wrong bits
+  in its marker, and passes its other checks once it's upright and not randomized.
+- Whatever the slips, flips and noise around it, each such frame is found, unless it begins inside
+  another and overlaps that by more than 16 bits. So a frame that lost its last bit hides nothing.
+- A recording that's frames end to end, with up to 16 stray bits at each end, gives just those frames
+  in order, whatever their data and however each was heard. Packets and requests are worked out from
+  the frames alone, so the claims above cover them too.
+- From what `build` makes, randomized or not, `--raw` gives each instrument its packets back byte for
+  byte.
+
 **Files**
 - `build` saves only after it has been told that no input is the same file as its output. The only
   other way that the program can write is to create a folder, and it never asks to replace one.
@@ -101,7 +148,9 @@ if it has a copy that passes its checksum, and no such copy differs.
   counts and totals, which are checked at run time.
 
 ## What's only tested
-- That the checksum is CCSDS's CRC-16. No proof can say that a frame which passes it is undamaged.
+- That the checksum is CCSDS's CRC-16, and the randomizer's sequence is CCSDS's. No proof can say
+  that a frame which passes the checksum is undamaged, so it's only tested that a frame with a slip
+  or a flip in it is dropped.
 - Which frames are requested as `before_first` and `after_last`, the summary's numbers and
   warnings, and the exit code.
 - That `build` refuses a file that isn't whole packets with the right message, that its channels
@@ -114,3 +163,7 @@ if it has a copy that passes its checksum, and no such copy differs.
 The path from packets to frames and back is also compared with a model, on generated traffic that
 two stations damage. That has frames up to the largest size, disputed frames, frames of idle data
 and frames on channel 63.
+
+`--raw` is compared with a model that tries every way at every bit, on generated noise, slips, flips
+and damaged markers. test/large_raw.py, which needs Python 3, checks the results and the time for
+1 GB. Memory is measured by hand.

@@ -1,12 +1,10 @@
 # Notes
 
 ## Open questions
-- **Should `--raw` distrust a frame that passes every check, but overlaps another?** It doesn't, since
-  a frame that lost only its last bit has to be found, and looks just like one that slipped in its
-  middle and passes its checksum by chance. So rules 9 and 10 hold only as far as the checksum can
-  tell. Data that's crafted to pass for a frame can also be taken for one, with or without `--raw`,
-  where a recording is damaged or begins in the middle of a frame. If a marker is crafted to follow
-  it, it hides the real frame that it overlaps.
+- **Should `--replace` keep a recording that's in the folder?** The ticket says that the folder ends
+  up with just the new results, and rule 7 that no input is overwritten. Both can't hold if one of the
+  run's recordings lies in the folder, so that run is refused with exit code 2. A recording there that
+  the run doesn't name is removed, like any other file.
 
 ## Rules that must always hold
 1. A packet is never assembled across a missing frame.
@@ -24,6 +22,9 @@
    across that frame.
 10. `--raw` makes up no frame, and gives back byte for byte what `build` sent, with or without
     `--randomize`.
+11. When a run saves its results, the folder has just what a new one would, byte for byte.
+12. However a run is stopped, the folder never has a mixture of old and new results.
+13. A folder that has files is never changed without both `--replace` and a requests.csv in it.
 
 ## Other rules
 - A frame is good if its marker, version, spacecraft and checksum are right, and its pointer is
@@ -34,6 +35,8 @@
   randomized. Nothing after the marker is repaired, and copies are compared once they're restored.
 - If a marker follows a good frame directly, no frame is looked for inside that one. Otherwise good
   frames may overlap, as when one lost its last bit. Skipped bits are those in no good frame.
+- `--raw` trusts a frame that passes every check, even if it overlaps another. So rules 9 and 10 hold
+  only as far as the checksum can tell.
 - `build --randomize` XORs all that follows each marker with CCSDS's sequence, which restarts at each
   frame. The checksum is worked out first, and is randomized too.
 - Frames have no insert zone, control field or error-correcting code.
@@ -58,10 +61,14 @@
   counter's wrap takes two rows.
 - No frame is requested twice. The requests for a cut packet stop short of any frame that was heard,
   which only matters if the counters are scattered around their whole range.
-- `extract` needs a folder that's new or empty, in one that exists. It writes nothing if no recording
-  has a good frame. An empty folder is replaced by a new one, which may lose its group and some of
-  its permissions, and so can't be named as `.` or through a link.
-- A run that's killed while it saves leaves a hidden, unfinished copy beside its output, until the
-  next run with that output removes it.
+- `extract` needs a folder that's new or empty, in one that exists, or with `--replace` a folder of
+  earlier results. A run that's refused, or finds no good frame, leaves the folder as it was.
+- A folder of earlier results has a file named requests.csv directly in it, whatever that holds. A
+  link or a folder of that name doesn't count. Without `--replace`, refusing one suggests `--replace`.
+  With it, refusing any other folder that has files names requests.csv. Both exit with 3.
+- A folder that's there is replaced by a new one, which may lose its group and some of its
+  permissions, and so can't be named as `.` or through a link.
+- A run that's killed while it saves leaves a hidden copy of the new or the earlier results beside its
+  output, until the next run with that output removes it.
 - `build` replaces its output file. Files that are given for one channel are sent in that order, and
   channels take turns a frame at a time. An idle packet completes each channel's last frame.

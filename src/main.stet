@@ -24,9 +24,9 @@ claim never uses files except [
   file_trees.TreeWriter.add_file,
 ]
 
-// `build` is the only user of the one that can replace a file.
+// `build` is the only user of the one that saves a file, and `save_results` of the other.
 claim never uses io.save_or_print except [build]
-claim before file_trees.save_tree_with(_, options, _) { not options.replace_target }
+claim never uses file_trees.save_tree_with except [save_results]
 
 // Builds a probe's frames, and recovers instrument packets from recordings of them.
 data Options {
@@ -48,6 +48,7 @@ data Build {
 
 data Extract {
   is_raw: Bool,   // find frames at any bit, even if they're inverted or randomized
+  replace: Bool,  // replace a folder of earlier results, and remove all that's in it
   out: cli.File,  // the folder to create for the results
 }
 
@@ -107,7 +108,7 @@ fn read_recording(file: cli.File, is_raw: Bool, link: Link) -> Input {
 }
 
 // Returns whether there's no sign of a loss.
-fn extract(files: [cli.File], out: Path, is_raw: Bool, link: Link) -> Bool {
+fn extract(files: [cli.File], options: Extract, link: Link) -> Bool {
   // There are as many scans as recordings, and each frame that they find is used. The results
   // that are judged are those saved.
   claim before extraction.extract(heard, _) {
@@ -120,10 +121,10 @@ fn extract(files: [cli.File], out: Path, is_raw: Bool, link: Link) -> Bool {
   claim if succeeds {
     last extraction.extract returned results
       and result == results.is_complete()
-      and any save_results(saved, _) returned _ { identical(saved, results) }
+      and any save_results(saved, _, _) returned _ { identical(saved, results) }
   }
 
-  inputs = files.map(file => read_recording(file, is_raw, link))
+  inputs = files.map(file => read_recording(file, options.is_raw, link))
   var good_frames = List<Frame>(), summary = ""
   for index, file in files {
     scan = recordings.scan(inputs[index].recording, link)
@@ -133,15 +134,12 @@ fn extract(files: [cli.File], out: Path, is_raw: Bool, link: Link) -> Bool {
   }
 
   if good_frames.is_empty() {
-    hint = if is_raw { "" } else { ", or try --raw" }
+    hint = if options.is_raw { "" } else { ", or try --raw" }
     fail Failure.bad_input("no good frame was found. Check --frame-size and --spacecraft{hint}")
   }
 
   results = extraction.extract(good_frames, link)
-  save_results(results, out) catch e {
-    fail Failure.not_saved("couldn't create the folder {out.display()}: {e}")
-  }
-
+  save_results(results, files, options)
   io.write_stdout(summary + results.summary()) catch e {
     fail Failure.not_saved("the results were saved, but the summary was lost: {e}")
   }
@@ -149,13 +147,65 @@ fn extract(files: [cli.File], out: Path, is_raw: Bool, link: Link) -> Bool {
   results.is_complete()
 }
 
-// The folder appears whole or not at all. It has to be new or empty, so that an earlier run's files
-// are never lost, nor taken for this one's.
-fn save_results(results: Extraction, out: Path) {
+// A new or empty folder is tried first, since that can't remove a file, whatever others are doing.
+fn save_results(results: Extraction, files: [cli.File], options: Extract) {
+  out = options.out.path()
+  write_folder(results, out, replace: false) catch e {
+    refusal = "couldn't create the folder {out.display()}: {e}"
+
+    // A folder that's named as `.` is invalid, whatever it holds.
+    if e.code != "exists" and e.code != "invalid" { fail Failure.not_saved(refusal) }
+    occupant = occupant_of(out) catch unreadable {
+      fail Failure.not_saved(if options.replace { "{refusal}, and {unreadable}" } else { refusal })
+    }
+
+    match (occupant, options.replace) {
+      (:earlier_results, true) => replace_results(results, files, out)
+      (:earlier_results, false) =>
+        fail Failure.not_saved("{refusal}. To replace the results in it, add --replace")
+      (:other_files, true) => fail not_replaced(out, "it has no file named requests.csv")
+      else => fail Failure.not_saved(refusal)
+    }
+  }
+}
+
+// What's at the output's name. A link is never followed.
+type Occupant = earlier_results | other_files | empty_folder | not_a_folder
+
+fn occupant_of(out: Path) -> Occupant {
+  if io.stat_no_follow(out)?.kind is not some(:folder) { return :not_a_folder }
+  if io.stat_no_follow("{out}/requests.csv")?.kind is some(:file) { return :earlier_results }
+  if io.list_names(out).is_empty() { :empty_folder } else { :other_files }
+}
+
+fn not_replaced(out: Path, reason: Str) -> Failure {
+  :not_saved("couldn't replace the folder {out.display()}: {reason}")
+}
+
+fn replace_results(results: Extraction, files: [cli.File], out: Path) {
+  if out.name() is none { fail not_replaced(out, "give its own name, and not . or ..") }
+  for file in files {
+    is_inside = is_stored_in(file.path(), out) catch e { fail not_replaced(out, "{e}") }
+    if is_inside {
+      fail Failure.bad_input("{file.text()} is in {out.display()}, so --replace would remove it")
+    }
+  }
+
+  write_folder(results, out, replace: true) catch e { fail not_replaced(out, "{e}") }
+}
+
+// A pipe stores nothing, and `is_within` can't place the one that a shell's `<(…)` names.
+fn is_stored_in(input: Path, folder: Path) -> Bool {
+  io.stat(input)?.kind is not some(:pipe) and io.is_within(input, folder)
+}
+
+// The folder appears whole or not at all, so an earlier run's files are never taken for this one's.
+fn write_folder(results: Extraction, out: Path, replace: Bool) {
   options = system.TreeOptions {
     max_total_bytes: Size.largest(),
     mode: 0o666,
     allow_empty_target: true,
+    replace_target: replace,
   }
 
   file_trees.save_tree_with(out, options, (edit folder) => {
@@ -178,9 +228,7 @@ fn run(options: Options) -> u8 {
       build(build_options, link)
       0
     }
-    :extract(files, Extract { is_raw, out }) => {
-      if extract(files, out.path(), is_raw, link) { 0 } else { 1 }
-    }
+    :extract(files, extract_options) => if extract(files, extract_options, link) { 0 } else { 1 }
   }
 }
 

@@ -2,7 +2,7 @@
 import codec
 import server/scenarios {
   CommandResult, check_all_or_nothing, check_concurrent, read_file, read_file_bytes, run_command,
-  write_file,
+  write_file, main_host,
 }
 import ./samples { packet }
 
@@ -311,13 +311,16 @@ test "a marker may have three wrong bits, but not four" with scenarios {
   })
 }
 
+fn write_flip() {
+  write_file("flip.bin", from_hex([
+    "30567f606a021208e888be4000d7936c50001d59cbaf37471e",
+    "53003e240f5b022772477436321f25e584b1145f191c3d6d",
+  ]))
+}
+
 test "a flip between frames costs nothing" with scenarios {
   with_tool(() => {
-    write_file("flip.bin", from_hex([
-      "30567f606a021208e888be4000d7936c50001d59cbaf37471e",
-      "53003e240f5b022772477436321f25e584b1145f191c3d6d",
-    ]))
-
+    write_flip()
     expect run_command("extract --raw --frame-size 20 flip.bin -o out") == CommandResult {
       stdout: """
         flip.bin: 2 good frames (1 inverted, 1 randomized, 1 with a damaged marker), 9 bits skipped
@@ -329,15 +332,19 @@ test "a flip between frames costs nothing" with scenarios {
   })
 }
 
+fn write_east_and_west() {
+  write_file("east.bin", from_hex([
+    "3e53003e240c29132b5b3274374c71f2a584b072784215505e",
+    "53003e240c29132b462f74374c7f6ce584b3423d6414de9e53",
+    "003e240c29132b7f2474364c7473e584b2104fda8c5206",
+  ]))
+
+  write_file("west.bin", from_hex(["d6b37d07501d5803745a5a0007452d1f4000e0b985d88b013e"]))
+}
+
 test "raw copies are compared once they're restored" with scenarios {
   with_tool(() => {
-    write_file("east.bin", from_hex([
-      "3e53003e240c29132b5b3274374c71f2a584b072784215505e",
-      "53003e240c29132b462f74374c7f6ce584b3423d6414de9e53",
-      "003e240c29132b7f2474364c7473e584b2104fda8c5206",
-    ]))
-
-    write_file("west.bin", from_hex(["d6b37d07501d5803745a5a0007452d1f4000e0b985d88b013e"]))
+    write_east_and_west()
     expect run_command("extract --raw --frame-size 20 east.bin west.bin -o out") == CommandResult {
       exit_code: 1,
       stdout: """
@@ -385,5 +392,172 @@ test "two runs that write to one folder don't mix their results" with scenarios 
       "extract part -o out --frame-size 20",
       busy: ["busy"],
     )
+  })
+}
+
+// Every file below a folder, by its path there.
+fn files_in(folder: Str) -> Map<Text, List<u8>> {
+  main_host().edit_disk(disk => {
+    var found = Map<Text, List<u8>>()
+    for path, bytes in disk.files {
+      if path.strip_prefix("{folder}/") is some(name) { found[name] = bytes }
+    }
+
+    found
+  })
+}
+
+fn not_saved(message: Str) -> CommandResult {
+  CommandResult { exit_code: 3, stderr: "framex: {message}\n" }
+}
+
+// Runs the command with --replace, and expects just what it does in a new folder without.
+fn replace_as_new(command: Str, out: Str) -> CommandResult {
+  fresh = "fresh-{Random.below(1_000_000_000)}"
+  expected = run_command("{command} -o {fresh}")
+  replaced = run_command("{command} --replace -o {out}")
+  expect replaced == expected
+  expect files_in(out) == files_in(fresh) and files_in(out).has("requests.csv")
+  replaced
+}
+
+const flip_summary = """
+  flip.bin: 2 good frames (1 inverted, 1 randomized, 1 with a damaged marker), 9 bits skipped
+  channel 2: 2 frames, 0 to request, 0 bytes in broken packets
+  instrument 754: 2 packets
+
+  """
+
+fn expect_flip_results(folder: Str) {
+  expect files_in(folder).keys().sorted() == ["instrument-0754.pkt", "requests.csv"]
+  expect read_file("{folder}/requests.csv") == "channel,first,last,reason\n"
+}
+
+test "one folder takes each extraction in turn, and a run that fails leaves it alone"
+    with scenarios {
+  with_tool(() => {
+    write_east_and_west()
+    write_flip()
+    write_file("noise.bin", "There are no frames in this recording at all.")
+    expect replace_as_new("extract --raw --frame-size 20 east.bin west.bin", "out")
+      == CommandResult {
+        exit_code: 1,
+        stdout: """
+          east.bin: 3 good frames (3 inverted, 3 randomized, 0 with a damaged marker), 8 bits skipped
+          west.bin: 1 good frame (0 inverted, 0 randomized, 1 with a damaged marker), 8 bits skipped
+          channel 53: 2 frames, 1 to request, 0 bytes in broken packets
+          instrument 1300: 2 packets
+
+          """,
+      }
+
+    first = files_in("out")
+    expect run_command("extract --raw --frame-size 20 east.bin -o out") == not_saved(
+      "couldn't create the folder out: it already exists. To replace the results in it, add --replace"
+    )
+
+    expect files_in("out") == first
+    expect replace_as_new("extract --raw --frame-size 20 east.bin", "out") == CommandResult {
+      stdout: """
+        east.bin: 3 good frames (3 inverted, 3 randomized, 0 with a damaged marker), 8 bits skipped
+        channel 53: 3 frames, 0 to request, 0 bytes in broken packets
+        instrument 1300: 3 packets
+
+        """,
+    }
+
+    second = files_in("out")
+    expect run_command("extract --replace --frame-size 20 noise.bin -o out")
+      == refusal("no good frame was found. Check --frame-size and --spacecraft, or try --raw")
+
+    expect run_command("extract --raw --replace --frame-size 20 east.bin x -o out")
+      == refusal(`"x": no such file or folder`)
+
+    expect files_in("out") == second
+    expect replace_as_new("extract --raw --frame-size 20 flip.bin", "out")
+      == CommandResult { stdout: flip_summary }
+
+    expect_flip_results("out")
+  })
+}
+
+fn write_earlier_results(folder: Str) {
+  write_file("{folder}/requests.csv", "channel,first,last,reason\n0,2,2,missing\n")
+  write_file("{folder}/instrument-0007.pkt", from_hex(["00074000000361626364"]))
+  write_file("{folder}/checksums.txt", "stale\n")
+  write_file("{folder}/plots/instrument-0007.txt", "stale\n")
+}
+
+test "--replace leaves nothing stale" with scenarios {
+  with_tool(() => {
+    write_flip()
+    write_earlier_results("pass")
+    expect replace_as_new("extract --raw --frame-size 20 flip.bin", "pass")
+      == CommandResult { stdout: flip_summary }
+
+    expect_flip_results("pass")
+    expect not main_host().edit_disk(disk => disk.is_folder("pass/plots"))
+    expect files_in(".partial-tree-of-pass").is_empty()
+  })
+}
+
+test "--replace works without --raw, on a folder that's new, empty or of earlier results"
+    with scenarios {
+  with_tool(() => {
+    write_file("pass", damaged(sent(), 2))
+    main_host().edit_disk(disk => { disk.folders["empty"] = true })
+    write_earlier_results("earlier")
+    write_file("blank/requests.csv", "")
+    out = each("new", "empty", "earlier", "blank")
+    expect replace_as_new("extract pass --frame-size 20", out).exit_code == 1
+  })
+}
+
+test "--replace refuses a folder with no file named requests.csv directly in it" with scenarios {
+  with_tool(() => {
+    write_flip()
+    write_file("mission/plan.txt", "Keep this.\n")
+    write_file("mission/pass/requests.csv", "channel,first,last,reason\n")
+    write_file("odd/requests.csv/plan.txt", "Keep this.\n")
+    before = (files_in("mission"), files_in("odd"))
+    command = "extract --raw --replace --frame-size 20 flip.bin"
+    for out in ["mission", "odd", "."] {
+      expect run_command("{command} -o {out}")
+        == not_saved("couldn't replace the folder {out}: it has no file named requests.csv")
+    }
+
+    expect run_command("{command} -o mission/plan.txt")
+      == not_saved("couldn't create the folder mission/plan.txt: it already exists")
+
+    expect (files_in("mission"), files_in("odd")) == before
+  })
+}
+
+test "--replace needs the folder's own name" with scenarios {
+  with_tool(() => {
+    write_file("pass", sent())
+    write_earlier_results("out")
+    before = files_in("out")
+    out = each("out/.", "out/plots/..")
+    expect run_command("extract pass --replace --frame-size 20 -o {out}")
+      == not_saved("couldn't replace the folder {out}: give its own name, and not . or ..")
+
+    expect files_in("out") == before
+  })
+}
+
+test "--replace doesn't remove a recording that it was given" with scenarios {
+  with_tool(() => {
+    write_earlier_results("out")
+    write_file("out-east", sent())
+    write_file("out/west", sent())
+    write_file("out/plots/west", sent())
+    before = files_in("out")
+    inside = each("out/west", "./out/plots/west", "out/requests.csv")
+    expect run_command("extract out-east {inside} --replace --frame-size 20 -o out")
+      == refusal("{inside} is in out, so --replace would remove it")
+
+    expect files_in("out") == before
+    expect replace_as_new("extract out-east --frame-size 20", "out").exit_code == 0
   })
 }

@@ -4,6 +4,7 @@
 must only panic explicitly
 
 import cli
+import error
 import file_trees
 import io
 import printf
@@ -214,6 +215,12 @@ fn write_folder(results: Extraction, out: Path, replace: Bool) {
     }
 
     folder.add_file("requests.csv", add => add(results.requests.csv()))
+
+    // Writing can take seconds, and meanwhile someone may have put the folder to another use.
+    if replace {
+      occupant = occupant_of(out) catch e { fail e.error() }
+      if occupant is not :earlier_results { fail error.other("its requests.csv is gone") }
+    }
   })
 }
 

@@ -1,8 +1,9 @@
 // These tests run the real main on a simulated machine.
 import codec
+import sim
 import server/scenarios {
-  CommandResult, check_all_or_nothing, check_concurrent, read_file, read_file_bytes, run_command,
-  write_file, main_host,
+  CommandResult, check_all_or_nothing, check_concurrent, main_host, read_file, read_file_bytes,
+  remove_file, run_command, write_file,
 }
 import ./samples { packet }
 
@@ -559,5 +560,77 @@ test "--replace doesn't remove a recording that it was given" with scenarios {
 
     expect files_in("out") == before
     expect replace_as_new("extract out-east --frame-size 20", "out").exit_code == 0
+  })
+}
+
+test "whatever fails, the folder has the earlier results or the new ones" with scenarios {
+  with_tool(() => {
+    write_file("pass", sent())
+    write_earlier_results("out")
+    check_all_or_nothing("extract pass --replace -o out --frame-size 20")
+  })
+}
+
+test "on a disk that can't swap folders, a kill mixes nothing, and the next run recovers"
+    with scenarios {
+  with_tool(() => {
+    main_host().edit_disk(disk => { disk.supports_swaps = false })
+    write_file("pass", sent())
+    write_earlier_results("out")
+    earlier = files_in("out")
+    command = "extract pass --frame-size 20"
+    operation = each(1..=160)
+    (_, killed) = sim.pause_at_file_operation(
+      operation,
+      1m,
+      () => run_command("{command} --replace -o out"),
+      process => sim.kill(process),
+    )
+
+    if operation == 160 { expect killed is none }  // So no operation was left out.
+    left = files_in("out")
+    expect replace_as_new(command, "out").exit_code == 0
+    expect left == earlier or left == files_in("out") or left.is_empty()
+    expect files_in(".partial-tree-of-out").is_empty()
+  })
+}
+
+test "two runs don't mix their results, if either replaces the folder" with scenarios {
+  with_tool(() => {
+    write_file("whole", sent())
+    write_file("part", sent()[..24])
+    if each(true, false) { write_earlier_results("out") }
+    check_concurrent(
+      "extract whole --replace -o out --frame-size 20",
+      "extract part {each("--replace", "")} -o out --frame-size 20",
+      busy: ["busy"],
+    )
+  })
+}
+
+test "a folder that's put to another use while the results are written is kept" with scenarios {
+  with_tool(() => {
+    write_file("pass", sent())
+    write_earlier_results("out")
+    operation = each(1..=60)
+    (replaced, was_writing) = sim.pause_at_file_operation(
+      operation,
+      1m,
+      () => run_command("extract pass --replace -o out --frame-size 20"),
+      _ => {
+        // Once the last file is written, the run doesn't look again. README.md gives this limit.
+        staged = files_in(".partial-tree-of-out").keys()
+        if staged.any(name => name.ends_with("/requests.csv")) { return false }
+        for name in files_in("out").keys() { remove_file("out/{name}") }
+        write_file("out/plan.txt", "Keep this.\n")
+        true
+      },
+    )
+
+    if operation == 60 { expect was_writing == false }  // So no operation was left out.
+    if was_writing == true {
+      expect replaced.exit_code == 3 and replaced.stderr.contains("requests.csv")
+      expect files_in("out").keys() == ["plan.txt"]
+    }
   })
 }

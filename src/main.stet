@@ -170,12 +170,20 @@ fn save_results(results: Extraction, files: [cli.File], options: Extract) {
   }
 }
 
+fn requests_in(folder: Path) -> Path { "{folder}/requests.csv" }
+
 // What's at the output's name. A link is never followed.
 type Occupant = earlier_results | other_files | empty_folder | not_a_folder
 
 fn occupant_of(out: Path) -> Occupant {
+  claim if succeeds and result is :earlier_results {
+    any io.stat_no_follow(path) returned some(stat) {
+      identical(path, requests_in(out)) and stat.kind is :file
+    }
+  }
+
   if io.stat_no_follow(out)?.kind is not some(:folder) { return :not_a_folder }
-  if io.stat_no_follow("{out}/requests.csv")?.kind is some(:file) { return :earlier_results }
+  if io.stat_no_follow(requests_in(out))?.kind is some(:file) { return :earlier_results }
   if io.list_names(out).is_empty() { :empty_folder } else { :other_files }
 }
 
@@ -197,6 +205,11 @@ fn replace_results(results: Extraction, files: [cli.File], out: Path) {
 
 // A pipe stores nothing, and `is_within` can't place the one that a shell's `<(…)` names.
 fn is_stored_in(input: Path, folder: Path) -> Bool {
+  claim if succeeds and not result {
+    io.is_within(input, folder) returned false
+      or (last io.stat(input) returned some(stat) and stat.kind is :pipe)
+  }
+
   io.stat(input)?.kind is not some(:pipe) and io.is_within(input, folder)
 }
 
@@ -229,6 +242,16 @@ fn report(exit_code: u8, message: Str) -> u8 {
 }
 
 fn run(options: Options) -> u8 {
+  // A folder is only replaced with --replace, if it's the output, if it was last seen to have a
+  // file named requests.csv, and once no recording has been found to be stored in it.
+  claim before file_trees.save_tree_with(target, tree, _) {
+    not tree.replace_target
+      or (options.command is :extract(files, Extract { replace: true, out, .. })
+        and identical(target, out.path())
+        and last occupant_of(target) returned :earlier_results
+        and every file in files { is_stored_in(file.path(), target) returned false })
+  }
+
   link = Link { spacecraft: options.spacecraft, frame_size: options.frame_size }
   match options.command {
     :build(build_options) => {

@@ -33,6 +33,8 @@ cmp big both/instrument-0042.pkt
 expect_exit 1 "$PROGRAM" extract east --frame-size 2048 -o alone
 head -c $((606 * 65542)) big | cmp - alone/instrument-0042.pkt
 printf 'channel,first,last,reason\n62,19277,19305,after_last\n' | diff - alone/requests.csv
+expect_exit 0 "$PROGRAM" extract west east --frame-size 2048 --replace -o alone
+diff -r both alone
 rm -r big sent east west both alone
 
 # The smallest frames hold a byte each, so this is the most frames that a channel can have.

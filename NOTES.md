@@ -68,6 +68,8 @@
   With it, refusing any other folder that has files names requests.csv. Both exit with 3.
 - A folder that's there is replaced by a new one, which may lose its group and some of its
   permissions, and so can't be named as `.` or through a link.
+- `--replace` also refuses, with exit code 3, a folder that holds a mount or a subfolder that the user
+  can't empty, or whose group has rights of its own that the new folder would lose.
 - A run that's killed while it saves leaves a hidden copy of the new or the earlier results beside its
   output, until the next run with that output removes it.
 - `build` replaces its output file. Files that are given for one channel are sent in that order, and

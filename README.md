@@ -4,7 +4,7 @@ Recovers a probe's instrument packets from damaged recordings of its frames, and
 Build it with `stet build`, and put tmp/main on your PATH as `framex`.
 
     framex build -c CHANNEL=FILE... -o RECORDING [--first-counter N] [--randomize]
-    framex extract RECORDING... -o FOLDER [--raw]
+    framex extract RECORDING... -o FOLDER [--raw] [--replace]
 
 Both take `--frame-size` (1115 by default) and `--spacecraft` (1), which have to match.
 
@@ -15,7 +15,15 @@ pseudo-random sequence, as a real link does.
 
 `extract` combines any number of recordings, in any order, and creates a folder. That has each
 instrument's packets, with their headers, in a file such as instrument-0042.pkt, and the frames to
-request again in requests.csv. When those arrive, extract again with their recording added.
+request again in requests.csv. When those arrive, extract again with their recording added, and with
+`--replace` to use the same folder:
+
+    framex extract --replace east.bin west.bin resent.bin -o pass
+
+`--replace` accepts a folder that's new or empty, or that has a file named requests.csv directly in
+it. The new results take its place in one step, and **all that was in it is removed**, including
+checksums, plots and recordings. So it refuses, with exit code 2, if one of this run's recordings is
+in there. A run that's refused, or finds no good frame, leaves the folder as it was.
 
 | Reason in requests.csv | Meaning |
 |-|-|
@@ -39,19 +47,19 @@ starts late.
 
 The east one alone recovers two packets:
 
-    $ framex extract --frame-size 20 east.bin -o alone
+    $ framex extract --frame-size 20 east.bin -o pass
     east.bin: 4 good frames, 34 bytes skipped
     channel 0: 4 frames, 2 to request, 10 bytes in broken packets
     instrument 42: 2 packets
-    $ cat alone/requests.csv
+    $ cat pass/requests.csv
     channel,first,last,reason
     0,2,2,missing
     0,5,5,after_last
 
-Together they recover all five:
+Together they recover all five, and can replace those results:
 
-    framex extract --frame-size 20 east.bin west.bin -o both
-    cmp camera.pkt both/instrument-0042.pkt
+    framex extract --replace --frame-size 20 east.bin west.bin -o pass
+    cmp camera.pkt pass/instrument-0042.pkt
 
 ## Raw recordings
 `extract --raw` reads each recording as the bits that a receiver wrote. A frame may begin at any bit,
@@ -96,12 +104,17 @@ most, at 15 to 20 seconds for 1 GB of nothing else. Small frames are slower with
 - Data that's crafted to pass for a frame can be taken for one, where a recording is damaged or
   begins in the middle of a frame. With `--raw`, each frame that's found is copied, so a recording
   that's crafted to hold many overlapping frames can take many times its size in memory.
+- `--replace` needs room for both the old results and the new. It last looks for requests.csv just
+  before it syncs and swaps in the new ones, so what another program puts at that name from then
+  until the swap may be removed too. On a disk that can't swap two folders, such as NFS, SMB or exFAT,
+  the folder is missing for a moment. After a kill in that moment, the next run puts it back.
 - Everything is held in memory. Two recordings of 1 GB take about 4 seconds and 4.3 GB.
 
 ## What's proved
 The main claims are on `extract` in src/extraction.stet, on `build` in src/framing.stet, on
 `restore` in src/raw.stet, and in src/round_trip.stet. They're about values in memory, in calls that
-return. Below, a frame is *good* if it has a copy that passes its checksum, and no such copy differs.
+return. Those about files are in src/main.stet. Below, a frame is *good* if it has a copy that passes
+its checksum, and no such copy differs.
 
 **Packets**
 - The packets that are recovered are exactly those that lie wholly in good consecutive frames, once
@@ -143,7 +156,10 @@ return. Below, a frame is *good* if it has a copy that passes its checksum, and 
 
 **Files**
 - `build` saves only after it has been told that no input is the same file as its output. The only
-  other way that the program can write is to create a folder, and it never asks to replace one.
+  other way that the program can write is to save a whole folder.
+- It asks to replace a folder that has files only with `--replace`, only if that's the output, and
+  only after it has been told that requests.csv there is a file, and that each recording lies
+  elsewhere or is a pipe.
 - No input makes the program's own code index out of range or overflow, apart from the summary's
   counts and totals, which are checked at run time.
 
@@ -157,8 +173,11 @@ return. Below, a frame is *good* if it has a copy that passes its checksum, and 
   take turns, and that it writes no frame twice.
 - The way between memory and the disk: passing on the options and each input file, the files' names,
   which bytes are saved under each, and the text of requests.csv.
-- That a link to an input counts as that input, that a folder with files is refused, and that
-  results appear whole or not at all despite a kill, a power cut, a failing disk or a second run.
+- That a link to an input counts as that input, that a folder with files is refused unless the
+  program asks to replace it, and that an output that's a file or a link is refused.
+- That `--replace` accepts earlier results, and leaves just what a new folder would have.
+- That results appear whole or not at all, and never mixed with earlier ones, despite a kill, a power
+  cut, a failing disk or a second run.
 
 The path from packets to frames and back is also compared with a model, on generated traffic that
 two stations damage. That has frames up to the largest size, disputed frames, frames of idle data

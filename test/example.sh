@@ -9,21 +9,21 @@ framex build --frame-size 20 -c 0=camera.pkt -o sent.bin
 tail -c +40 sent.bin > west.bin
 
 code=0
-framex extract --frame-size 20 east.bin -o alone > summary || code=$?
+framex extract --frame-size 20 east.bin -o pass > summary || code=$?
 test "$code" = 1
 diff - summary <<END
 east.bin: 4 good frames, 34 bytes skipped
 channel 0: 4 frames, 2 to request, 10 bytes in broken packets
 instrument 42: 2 packets
 END
-diff - alone/requests.csv <<END
+diff - pass/requests.csv <<END
 channel,first,last,reason
 0,2,2,missing
 0,5,5,after_last
 END
 
-framex extract --frame-size 20 east.bin west.bin -o both
-cmp camera.pkt both/instrument-0042.pkt
+framex extract --replace --frame-size 20 east.bin west.bin -o pass
+cmp camera.pkt pass/instrument-0042.pkt
 
 # The raw example.
 framex build --randomize --frame-size 20 -c 0=camera.pkt -o link.bin

@@ -122,8 +122,8 @@ its checksum, and no such copy differs.
   through the counter's wrap. That assumes that a channel's good frames are ones that the probe
   sent, in a stretch of whole, well-formed packets that took at most 8,388,608 frames. What counts
   as sent is defined in src/transmissions.stet.
-- Even without that, a disputed frame isn't used, each packet lies whole in frames with consecutive
-  counters, no two share a byte, and each that's found is filed once.
+- Whatever the frames hold, a disputed frame isn't used, each packet lies whole in frames with
+  consecutive counters, no two packets share a byte, and each that's found is filed once.
 - An instrument's file has its own packets and nothing else. Idle packets, frames of idle data and
   channel 63 reach no file.
 
@@ -133,15 +133,15 @@ its checksum, and no such copy differs.
 - If a channel's counters lie within 8,388,608 frames, its `missing` frames are exactly those that
   nobody heard, between two that somebody did.
 - A channel's order is marked as a guess exactly when its counters don't lie within 8,388,608
-  frames, and the result then doesn't count as complete.
+  frames, and the run then counts as one that may have lost something.
 
 **Frames**
 - Frames are written and read by the layout in src/frames.stet, with one checksum function for both.
 - Scanning a recording makes up no frame. Whatever the damage, it finds each that passes its checks,
   unless that begins inside another that does. An undamaged recording gives just its frames.
-- `build` accepts whole packets, unless a channel needs more than 8,388,608 frames. Any selection of
-  its frames meets the assumption above, and from all of them, `extract` gives each instrument its
-  packets back byte for byte.
+- `build` accepts whole packets, unless a channel needs more than 8,388,608 frames. From all of its
+  frames, `extract` gives each instrument its packets back byte for byte. From only some, it recovers
+  just the packets that lie wholly in those.
 
 **Raw recordings**
 - Each frame that `--raw` finds lies whole at some bit of the recording, has at most three wrong bits
@@ -155,11 +155,14 @@ its checksum, and no such copy differs.
   byte.
 
 **Files**
-- `build` saves only after it has been told that no input is the same file as its output. The only
-  other way that the program can write is to save a whole folder.
-- It asks to replace a folder that has files only with `--replace`, only if that's the output, and
-  only after it has been told that requests.csv there is a file, and that each recording lies
-  elsewhere or is a pipe.
+- `build` saves only after checking that no input is the same file as its output. The only other way
+  that the program can write is to save a whole folder.
+- `extract` tries to replace a folder that has files only with `--replace`, and only the output
+  folder.
+- Before it does, it checks that the folder has the file that marks earlier results. That this file
+  is requests.csv, directly in the folder, is only tested.
+- It also checks that none of the run's recordings is in the folder. That leaves out one that's read
+  through a pipe, so with `<(zcat pass/east.gz) -o pass`, `--replace` removes east.gz.
 - No input makes the program's own code index out of range or overflow, apart from the summary's
   counts and totals, which are checked at run time.
 
@@ -173,8 +176,8 @@ its checksum, and no such copy differs.
   take turns, and that it writes no frame twice.
 - The way between memory and the disk: passing on the options and each input file, the files' names,
   which bytes are saved under each, and the text of requests.csv.
-- That a link to an input counts as that input, that a folder with files is refused unless the
-  program asks to replace it, and that an output that's a file or a link is refused.
+- That a link to an input counts as that input, that saving without `--replace` leaves a folder with
+  files alone, and that an output that's a file or a link is refused.
 - That `--replace` accepts earlier results, and leaves just what a new folder would have.
 - That results appear whole or not at all, and never mixed with earlier ones, despite a kill, a power
   cut, a failing disk or a second run.

@@ -5,7 +5,8 @@ import subprocess
 import tempfile
 from pathlib import Path
 
-EXTRACT = [os.environ['PROGRAM'], 'extract', '--raw', '--frame-size', '20']
+PROGRAM = os.environ['PROGRAM']
+EXTRACT = [PROGRAM, 'extract', '--raw', '--frame-size', '20']
 
 # Two frames, with two packets of instrument 754.
 WEST = bytes.fromhex('30567f606a021208e888be4000d7936c50001d59cbaf37471e'

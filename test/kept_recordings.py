@@ -1,6 +1,63 @@
 #!/usr/bin/env python3
 # Checks on a real disk that a run never removes a recording that it reads.
+import glob
+import itertools
+import shutil
+import struct
+
 from harness import *
+
+
+def kill_a_run(out):
+    """Returns the unfinished folder that a killed run has left in the output's hidden copy."""
+    packets = b''.join(struct.pack('>HHHB', number, 0xC000, 0, 0) for number in range(2047))
+    build = ['build', '--frame-size', '20', '-c', f'0={write("many.pkt", packets)}', '-o', 'many']
+    subprocess.run([PROGRAM, *build], check=True)
+
+    def unfinished():
+        return glob.glob(f'{out.parent}/.partial-tree-*/.partial-tree-*/instrument-0000.pkt')
+
+    for _ in range(100):
+        with subprocess.Popen([*EXTRACT, 'many', '-o', out], stdout=subprocess.DEVNULL) as run:
+            while run.poll() is None and not unfinished():
+                pass
+            run.kill()
+        if found := unfinished():
+            return Path(found[0]).parent
+        shutil.rmtree(out)
+    raise AssertionError('no run was caught while it saved')
+
+
+def by_name(recording, *args):
+    return extract(recording, *args)
+
+
+def by_link(recording, *args):
+    os.symlink(recording, 'link')
+    run = extract('link', *args)
+    os.remove('link')
+    return run
+
+
+def by_redirect(recording, *args):
+    with open(recording) as file:
+        return extract('/dev/stdin', *args, stdin=file)
+
+
+def by_pipe(recording, *args):
+    with subprocess.Popen(['cat', recording], stdout=subprocess.PIPE) as cat:
+        pipe = cat.stdout.fileno()
+        return extract(f'/dev/fd/{pipe}', *args, pass_fds=[pipe])
+
+
+def by_named_pipe_that_goes(recording, *args):
+    os.mkfifo('fifo')
+    with subprocess.Popen(['sh', '-c', 'exec > fifo; rm fifo; cat "$0"', recording]):
+        return extract('fifo', *args)
+
+
+FILE_WAYS = [by_name, by_link, by_redirect]
+WAYS = [*FILE_WAYS, by_pipe, by_named_pipe_that_goes]
 
 with scene('a pipe from the folder') as top:
     write_earlier_results('pass')
@@ -17,3 +74,63 @@ with scene('a recording in the hidden copy') as top:
     before = snapshot(top)
     expect_refusal(extract('--replace', west, '-o', 'pass'), 2, 'west.bin')
     assert snapshot(top) == before
+
+# Wherever a save removes files, however a recording there is passed, and whatever the output is.
+for name, occupant in itertools.product(['pass', 'p' * 238, 'p' * 239], ['none', 'empty', 'full']):
+    with scene(name, occupant) as top:
+        os.chdir(write('desk/east.bin', WEST).parent)
+        out = Path('..', name)
+        unfinished = kill_a_run(out)
+        places = [unfinished, unfinished / 'raw', unfinished.parent]
+        if occupant == 'empty':
+            out.mkdir()
+        if occupant == 'full':
+            write_earlier_results(out)
+            places += [out, out / 'raw']
+
+        # README.md gives this limit: such a copy can only be found by a recording's own path.
+        ways = FILE_WAYS if len(name) > 238 and occupant == 'none' else WAYS
+        for place, way, options in itertools.product(places, ways, [[], ['--replace']]):
+            recording = write(place / 'west.bin', WEST)
+            before = snapshot(top)
+            run = way(recording, 'east.bin', *options, '-o', out)
+            assert snapshot(top) == before, (place, run)
+            if out in recording.parents and not options:
+                expect_refusal(run, 3, 'add --replace')
+            else:
+                expect_refusal(run, 2, 'remove')
+            recording.unlink()
+            if place.name == 'raw':
+                place.rmdir()
+
+        # With nothing but results left in either place, even a pipe clears both.
+        expect_saved(by_pipe('east.bin', '--replace', '-o', out), out)
+        assert not unfinished.parent.exists()
+
+# A pipe may come from anything that isn't exactly a file of results.
+for name, make in [
+    *[(name, Path.touch) for name in [
+        'instrument-007.pkt', 'instrument-00007.pkt', 'instrument-+007.pkt', 'instrument-000a.pkt',
+        'instrument-0007.pkt.gz', 'old-instrument-0007.pkt', 'requests.csv~', '.notes']],
+    ('instrument-0008.pkt', Path.mkdir),
+    ('instrument-0008.pkt', os.mkfifo),
+    ('instrument-0008.pkt', lambda path: path.symlink_to('instrument-0007.pkt')),
+]:
+    with scene(name, make) as top:
+        write_earlier_results('pass')
+        make(Path('pass', name))
+        before = snapshot(top)
+        expect_refusal(extract('--replace', '/dev/stdin', '-o', 'pass', input=WEST), 2, name)
+        assert snapshot(top) == before
+
+with scene("another output's hidden copy"):
+    west = write(kill_a_run(Path('pass-2')) / 'west.bin', WEST)
+    kill_a_run(Path('pass'))
+    for way in WAYS:
+        expect_saved(way(west, '--replace', '-o', 'pass'), 'pass')
+
+with scene('a recording with no name'), open(write('west.bin', WEST)) as file:
+    os.remove('west.bin')
+    kill_a_run(Path('pass'))
+    run = extract(f'/dev/fd/{file.fileno()}', '-o', 'pass', pass_fds=[file.fileno()])
+    expect_saved(run, 'pass')

@@ -1,10 +1,9 @@
 # Notes
 
 ## Open questions
-- **Should `--replace` keep a recording that's in the folder?** The ticket says that the folder ends
-  up with just the new results, and rule 7 that no input is overwritten. Both can't hold if one of the
-  run's recordings lies in the folder, so that run is refused with exit code 2. A recording there that
-  the run doesn't name is removed, like any other file.
+- **Should the rule for pipes cover the hidden copy too?** It was given for the folder alone, but a
+  pipe can just as well come from a killed run's hidden copy, which any save clears. To keep rule 14, a
+  run with a pipe exits with 2 if that copy holds anything but results, and names the entry.
 
 ## Rules that must always hold
 1. A packet is never assembled across a missing frame.
@@ -25,6 +24,9 @@
 11. When a run saves its results, the folder has just what a new one would, byte for byte.
 12. However a run is stopped, the folder never has a mixture of old and new results.
 13. A folder that has files is never changed without both `--replace` and a requests.csv in it.
+14. A run never removes a recording that it reads, nor, when it reads a pipe, anything in the folder
+    but earlier results.
+15. A refused run leaves the folder as it was.
 
 ## Other rules
 - A frame is good if its marker, version, spacecraft and checksum are right, and its pointer is
@@ -62,7 +64,7 @@
 - No frame is requested twice. The requests for a cut packet stop short of any frame that was heard,
   which only matters if the counters are scattered around their whole range.
 - `extract` needs a folder that's new or empty, in one that exists, or with `--replace` a folder of
-  earlier results. A run that's refused, or finds no good frame, leaves the folder as it was.
+  earlier results. A run that finds no good frame is refused.
 - A folder of earlier results has a file named requests.csv directly in it, whatever that holds. A
   link or a folder of that name doesn't count. Without `--replace`, refusing one suggests `--replace`.
   With it, refusing any other folder that has files names requests.csv. Both exit with 3.

@@ -22,8 +22,15 @@ request again in requests.csv. When those arrive, extract again with their recor
 
 `--replace` accepts a folder that's new or empty, or that has a file named requests.csv directly in
 it. The new results take its place in one step, and **all that was in it is removed**, including
-checksums, plots and recordings. So it refuses, with exit code 2, if one of this run's recordings is
-in there. A run that's refused, or finds no good frame, leaves the folder as it was.
+checksums, plots and any recording that the run doesn't name.
+
+A run that's refused, or finds no good frame, prints no summary and leaves the folder as it was.
+
+| `extract` refuses | Exit code |
+|-|-|
+| To replace a folder that holds one of the run's recordings. | 2 |
+| If any recording is a pipe, such as `<(zcat west.gz)`, to replace a folder that holds anything but files named requests.csv or instrument-NNNN.pkt. The pipe might come from there. | 2 |
+| A recording that's anywhere under the output's hidden copy, such as .partial-tree-of-pass, with or without `--replace`. A killed run leaves that, and the next one clears it. A pipe is refused while it holds anything but results. | 2 |
 
 | Reason in requests.csv | Meaning |
 |-|-|
@@ -104,10 +111,12 @@ most, at 15 to 20 seconds for 1 GB of nothing else. Small frames are slower with
 - Data that's crafted to pass for a frame can be taken for one, where a recording is damaged or
   begins in the middle of a frame. With `--raw`, each frame that's found is copied, so a recording
   that's crafted to hold many overlapping frames can take many times its size in memory.
-- `--replace` needs room for both the old results and the new. It last looks for requests.csv just
-  before it syncs and swaps in the new ones, so what another program puts at that name from then
+- `--replace` needs room for both the old results and the new. It last looks at the folder just
+  before it syncs and swaps in the new ones, so what another program puts there from then
   until the swap may be removed too. On a disk that can't swap two folders, such as NFS, SMB or exFAT,
   the folder is missing for a moment. After a kill in that moment, the next run puts it back.
+- If the output's name is over 238 bytes, its hidden copy is named by a hash, and any such copy
+  counts as the output's. If that output doesn't exist, a pipe from its copy isn't noticed.
 - Everything is held in memory. Two recordings of 1 GB take about 4 seconds and 4.3 GB.
 
 ## What's proved
@@ -162,7 +171,9 @@ its checksum, and no such copy differs.
 - Before it does, it checks that the folder has the file that marks earlier results. That this file
   is requests.csv, directly in the folder, is only tested.
 - It also checks that none of the run's recordings is in the folder. That leaves out one that's read
-  through a pipe, so with `<(zcat pass/east.gz) -o pass`, `--replace` removes east.gz.
+  through a pipe.
+- No save is tried until each recording has been checked against the hidden copy. That the check
+  finds one that's there is only tested.
 - No input makes the program's own code index out of range or overflow, apart from the summary's
   counts and totals, which are checked at run time.
 
@@ -178,6 +189,8 @@ its checksum, and no such copy differs.
   which bytes are saved under each, and the text of requests.csv.
 - That a link to an input counts as that input, that saving without `--replace` leaves a folder with
   files alone, and that an output that's a file or a link is refused.
+- The refusals of a pipe. test/kept_recordings.py passes a recording in five ways from each place
+  that a save clears.
 - That `--replace` accepts earlier results, and leaves just what a new folder would have.
 - That results appear whole or not at all, and never mixed with earlier ones, despite a kill, a power
   cut, a failing disk or a second run.

@@ -52,3 +52,12 @@ pub fn Files.add(edit self, packet: [u8]) {
 pub fn file_name(instrument: Instrument) -> Text { "instrument-{instrument.zero_pad(4)}.pkt" }
 
 expect file_name(42) == "instrument-0042.pkt"
+
+pub fn is_file_name(name: Str) -> Bool {
+  name.strip_prefix("instrument-") is some(rest)
+    and rest.strip_suffix(".pkt") is some(digits)
+    and digits.size == 4
+    and digits.bytes.all(byte => byte.is_digit())
+}
+
+expect is_file_name(file_name(each(0..packets.idle_id)))

@@ -12,6 +12,7 @@ import system
 import ./extraction { Extraction }
 import ./frames { Frame, Link }
 import ./framing
+import ./hidden_copy
 import ./instruments
 import ./randomizer
 import ./raw
@@ -108,6 +109,11 @@ fn read_recording(file: cli.File, is_raw: Bool, link: Link) -> Input {
   Input { recording, raw_tally: tally }
 }
 
+fn is_pipe(file: cli.File) -> Bool {
+  stat = io.stat(file.path()) catch e { fail Failure.bad_input("{e}") }
+  stat?.kind is some(:pipe)
+}
+
 // Returns whether there's no sign of a loss.
 fn extract(files: [cli.File], options: Extract, link: Link) -> Bool {
   // There are as many scans as recordings, and each frame that they find is used. The results
@@ -122,9 +128,11 @@ fn extract(files: [cli.File], options: Extract, link: Link) -> Bool {
   claim if succeeds {
     last extraction.extract returned results
       and result == results.is_complete()
-      and any save_results(saved, _, _) returned _ { identical(saved, results) }
+      and any save_results(saved, _, _, _) returned _ { identical(saved, results) }
   }
 
+  // This comes first, since a named pipe may be gone once it has been read.
+  has_pipe = files.any(is_pipe)
   inputs = files.map(file => read_recording(file, options.is_raw, link))
   var good_frames = List<Frame>(), summary = ""
   for index, file in files {
@@ -140,7 +148,7 @@ fn extract(files: [cli.File], options: Extract, link: Link) -> Bool {
   }
 
   results = extraction.extract(good_frames, link)
-  save_results(results, files, options)
+  save_results(results, files, has_pipe, options)
   io.write_stdout(summary + results.summary()) catch e {
     fail Failure.not_saved("the results were saved, but the summary was lost: {e}")
   }
@@ -148,10 +156,21 @@ fn extract(files: [cli.File], options: Extract, link: Link) -> Bool {
   results.is_complete()
 }
 
-// A new or empty folder is tried first, since that can't remove a file, whatever others are doing.
-fn save_results(results: Extraction, files: [cli.File], options: Extract) {
+fn save_results(results: Extraction, files: [cli.File], has_pipe: Bool, options: Extract) {
   out = options.out.path()
-  write_folder(results, out, replace: false) catch e {
+  check_hidden_copy(files, has_pipe, options.out) catch io.Error(e) {
+    fail Failure.not_saved("couldn't create the folder {out.display()}: {e.reason}")
+  }
+
+  // Even a save that fails clears the hidden copy, so earlier results are judged before any is
+  // tried. If the output can't be looked at, the save says why.
+  if options.replace and ((occupant_of(out) is :earlier_results) catch _ { false }) {
+    return replace_results(results, files, has_pipe, out)
+  }
+
+  // This can't remove a file from the folder, whatever others are doing. It may still find earlier
+  // results, if another run has just saved them or it puts back those that a killed run had moved.
+  write_folder(results, has_pipe, out, replace: false) catch error.Error(e) {
     refusal = "couldn't create the folder {out.display()}: {e}"
 
     // A folder that's named as `.` is invalid, whatever it holds.
@@ -161,13 +180,33 @@ fn save_results(results: Extraction, files: [cli.File], options: Extract) {
     }
 
     match (occupant, options.replace) {
-      (:earlier_results, true) => replace_results(results, files, out)
+      (:earlier_results, true) => replace_results(results, files, has_pipe, out)
       (:earlier_results, false) =>
         fail Failure.not_saved("{refusal}. To replace the results in it, add --replace")
       (:other_files, true) => fail not_replaced(out, "it has no file named requests.csv")
       else => fail Failure.not_saved(refusal)
     }
   }
+}
+
+fn check_hidden_copy(files: [cli.File], has_pipe: Bool, out: cli.File) {
+  for file in files {
+    if hidden_copy.holds(out, file.path()) {
+      fail Failure.bad_input(
+        "{file.text()} is in the hidden copy of {out.text()}, so saving would remove it"
+      )
+    }
+  }
+
+  if has_pipe and hidden_copy.find_other(out, is_result) is some(path) { fail may_feed_pipe(path) }
+}
+
+fn may_feed_pipe(entry: Str) -> Failure {
+  :bad_input("saving would remove {entry}, and a recording that's a pipe may come from it")
+}
+
+fn is_result(name: Str, kind: system.FileKind) -> Bool {
+  kind is :file and (name == "requests.csv" or instruments.is_file_name(name))
 }
 
 fn requests_in(folder: Path) -> Path { "{folder}/requests.csv" }
@@ -191,7 +230,7 @@ fn not_replaced(out: Path, reason: Str) -> Failure {
   :not_saved("couldn't replace the folder {out.display()}: {reason}")
 }
 
-fn replace_results(results: Extraction, files: [cli.File], out: Path) {
+fn replace_results(results: Extraction, files: [cli.File], has_pipe: Bool, out: Path) {
   if out.name() is none { fail not_replaced(out, "give its own name, and not . or ..") }
   for file in files {
     is_inside = is_stored_in(file.path(), out) catch e { fail not_replaced(out, "{e}") }
@@ -200,7 +239,24 @@ fn replace_results(results: Extraction, files: [cli.File], out: Path) {
     }
   }
 
-  write_folder(results, out, replace: true) catch e { fail not_replaced(out, "{e}") }
+  check_contents(has_pipe, out)
+  write_folder(results, has_pipe, out, replace: true) catch error.Error(e) {
+    fail not_replaced(out, "{e}")
+  }
+}
+
+// Fails if the earlier results' folder holds something that this run mustn't remove.
+fn check_contents(has_pipe: Bool, out: Path) {
+  claim if succeeds {
+    last io.list(out) returned held
+      and (not has_pipe or every entry in held { is_result(entry.name, entry.stat.kind) })
+  }
+
+  entries = io.list(out) catch e { fail not_replaced(out, "{e}") }
+  if has_pipe
+      and entries.first_where(entry => not is_result(entry.name, entry.stat.kind)) is some(other) {
+    fail may_feed_pipe("{other.name} from {out.display()}")
+  }
 }
 
 // A pipe stores nothing, and `is_within` can't place the one that a shell's `<(…)` names.
@@ -214,7 +270,7 @@ fn is_stored_in(input: Path, folder: Path) -> Bool {
 }
 
 // The folder appears whole or not at all, so an earlier run's files are never taken for this one's.
-fn write_folder(results: Extraction, out: Path, replace: Bool) {
+fn write_folder(results: Extraction, has_pipe: Bool, out: Path, replace: Bool) {
   options = system.TreeOptions {
     max_total_bytes: Size.largest(),
     mode: 0o666,
@@ -233,6 +289,7 @@ fn write_folder(results: Extraction, out: Path, replace: Bool) {
     if replace {
       occupant = occupant_of(out) catch e { fail e.error() }
       if occupant is not :earlier_results { fail error.other("its requests.csv is gone") }
+      check_contents(has_pipe, out)
     }
   })
 }
@@ -250,6 +307,13 @@ fn run(options: Options) -> u8 {
         and identical(target, out.path())
         and last occupant_of(target) returned :earlier_results
         and every file in files { is_stored_in(file.path(), target) returned false })
+  }
+
+  // Any save clears the output's hidden copy, so none is tried while a recording is in that.
+  claim before file_trees.save_tree_with(target, _, _) {
+    options.command is :extract(files, Extract { out, .. })
+      and identical(target, out.path())
+      and every file in files { hidden_copy.holds(out, file.path()) returned false }
   }
 
   link = Link { spacecraft: options.spacecraft, frame_size: options.frame_size }

@@ -81,24 +81,22 @@ for name, occupant in itertools.product(['pass', 'p' * 238, 'p' * 239], ['none',
         os.chdir(write('desk/east.bin', WEST).parent)
         out = Path('..', name)
         unfinished = kill_a_run(out)
-        places = [unfinished, unfinished / 'raw', unfinished.parent]
+        hidden = [unfinished, unfinished / 'raw', unfinished.parent]
+        cases = list(itertools.product(hidden, [[], ['--replace']]))
         if occupant == 'empty':
             out.mkdir()
         if occupant == 'full':
             write_earlier_results(out)
-            places += [out, out / 'raw']
+            cases += [(out, ['--replace']), (out / 'raw', ['--replace'])]
 
         # README.md gives this limit: such a copy can only be found by a recording's own path.
         ways = FILE_WAYS if len(name) > 238 and occupant == 'none' else WAYS
-        for place, way, options in itertools.product(places, ways, [[], ['--replace']]):
+        for (place, options), way in itertools.product(cases, ways):
             recording = write(place / 'west.bin', WEST)
             before = snapshot(top)
             run = way(recording, 'east.bin', *options, '-o', out)
             assert snapshot(top) == before, (place, run)
-            if out in recording.parents and not options:
-                expect_refusal(run, 3, 'add --replace')
-            else:
-                expect_refusal(run, 2, 'remove')
+            expect_refusal(run, 2, 'remove')
             recording.unlink()
             if place.name == 'raw':
                 place.rmdir()

@@ -50,7 +50,7 @@ cmp sent hard
 echo 'Keep this.' | diff - kept/plan.txt
 
 # This is how a shell passes `<(cat sent)`.
-echo stale > out/checksums.txt
+echo stale > out/instrument-0007.pkt
 cat sent | "$PROGRAM" extract /dev/fd/3 --replace -o out 3<&0 < /dev/null > summary
 diff -r fresh out
 test ! -e .partial-tree-of-out

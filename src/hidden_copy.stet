@@ -1,0 +1,71 @@
+// Looks into the hidden folder that `file_trees` makes beside an output. A save builds the new
+// results there, and first removes whatever a killed run left in it.
+import cli
+import io
+import system
+
+// The copy is named like this, and so are the save's own files and folders in it.
+const prefix = ".partial-tree-"
+const max_name_bytes = 255
+
+// If the copy's name would be too long, it has a hash in place of the output's name. We can't work
+// that out, so any copy with a hash is taken to be this output's.
+type Name = plain(Text) | hashed
+
+fn name_for(out: cli.File) -> Name? {
+  name = concat(["{prefix}of-", (try out.path().name()).bytes])
+  if name.size > max_name_bytes { :hashed } else { :plain(system.decode_file_name(name)) }
+}
+
+fn is_hashed(name: Str) -> Bool {
+  hash = name.strip_prefix(prefix) else return false
+  hash.has('-') and hash.split('-').all(number => number.to_u64() is not none)
+}
+
+// Check warns that it can't trace this path, but the limits' entry for an output covers its copy.
+fn beside(out: cli.File, name: Str) -> Path { "{out.setting().parent_folder()}/{name}" }
+
+fn is_folder(path: Path) -> Bool { io.stat_no_follow(path)?.kind is some(:folder) }
+
+// Returns the output's hidden copy, if there is one. Hashed ones are only found beside an output
+// that exists, since the limits don't let the program list the parent folder otherwise.
+fn find(out: cli.File) -> List<Path> {
+  names: List<Text> = match name_for(out) {
+    some(:plain(name)) => [name]
+    some(:hashed) if is_folder(out.path()) =>
+      io.list_names("{out.path()}/..").filter(name => is_hashed(name))
+    else => []
+  }
+
+  names.map(name => beside(out, name)).filter(is_folder)
+}
+
+// Whether the input is anywhere under the output's hidden copy.
+pub fn holds(out: cli.File, input: Path) -> Bool {
+  if name_for(out) is some(:hashed) {
+    return real_path(input) is some(path) and path.split('/').any(is_hashed)
+  }
+
+  find(out).any(folder => {
+    real_path(folder) is some(top) and real_path(input) is some(path) and path.starts_with("{top}/")
+  })
+}
+
+// A pipe may have no path, and nor has a file that was removed while it was open.
+fn real_path(path: Path) -> Text? {
+  some(io.real_path(path)) catch io.Error { reason: :missing, .. } { none }
+}
+
+// Returns the path of something in the hidden copy that's neither the save's own nor expected.
+pub fn find_other(out: cli.File, is_expected: fn(Str, system.FileKind) -> Bool) -> Text? {
+  for folder in find(out) {
+    for entry in io.walk(folder, _ => true) {
+      name = entry.name.cut_last('/').1 else entry.name
+      if not name.starts_with(prefix) and not is_expected(name, entry.stat.kind) {
+        return "{folder.display()}/{entry.name}"
+      }
+    }
+  }
+
+  none
+}

@@ -1,6 +1,9 @@
 # What the scripts that run the built program, $PROGRAM, on a real disk have in common.
 import contextlib
+import glob
 import os
+import shutil
+import struct
 import subprocess
 import tempfile
 from pathlib import Path
@@ -42,6 +45,26 @@ def write(path, contents):
 def write_earlier_results(folder):
     write(f'{folder}/requests.csv', b'channel,first,last,reason\n')
     write(f'{folder}/instrument-0007.pkt', b'\0\7@\0\0\3abcd')
+
+
+def kill_a_run(out):
+    """Returns the unfinished folder that a killed run has left in the output's hidden copy."""
+    packets = b''.join(struct.pack('>HHHB', number, 0xC000, 0, 0) for number in range(2047))
+    build = ['build', '--frame-size', '20', '-c', f'0={write("many.pkt", packets)}', '-o', 'many']
+    subprocess.run([PROGRAM, *build], check=True)
+
+    def unfinished():
+        return glob.glob(f'{out.parent}/.partial-tree-*/.partial-tree-*/instrument-0000.pkt')
+
+    for _ in range(100):
+        with subprocess.Popen([*EXTRACT, 'many', '-o', out], stdout=subprocess.DEVNULL) as run:
+            while run.poll() is None and not unfinished():
+                pass
+            run.kill()
+        if found := unfinished():
+            return Path(found[0]).parent
+        shutil.rmtree(out)
+    raise AssertionError('no run was caught while it saved')
 
 
 def snapshot(top):

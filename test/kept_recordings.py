@@ -1,31 +1,8 @@
 #!/usr/bin/env python3
 # Checks on a real disk that a run never removes a recording that it reads.
-import glob
 import itertools
-import shutil
-import struct
 
 from harness import *
-
-
-def kill_a_run(out):
-    """Returns the unfinished folder that a killed run has left in the output's hidden copy."""
-    packets = b''.join(struct.pack('>HHHB', number, 0xC000, 0, 0) for number in range(2047))
-    build = ['build', '--frame-size', '20', '-c', f'0={write("many.pkt", packets)}', '-o', 'many']
-    subprocess.run([PROGRAM, *build], check=True)
-
-    def unfinished():
-        return glob.glob(f'{out.parent}/.partial-tree-*/.partial-tree-*/instrument-0000.pkt')
-
-    for _ in range(100):
-        with subprocess.Popen([*EXTRACT, 'many', '-o', out], stdout=subprocess.DEVNULL) as run:
-            while run.poll() is None and not unfinished():
-                pass
-            run.kill()
-        if found := unfinished():
-            return Path(found[0]).parent
-        shutil.rmtree(out)
-    raise AssertionError('no run was caught while it saved')
 
 
 def by_name(recording, *args):

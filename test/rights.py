@@ -1,5 +1,7 @@
 #!/usr/bin/env python3
 # Checks on a real disk that saving never gives anyone a right to the folder that they lacked.
+import itertools
+import random
 import struct
 import sys
 
@@ -72,3 +74,97 @@ for is_full, options in KINDS:
         os.chmod('.', 0o2750)
         make_folder('pass', is_full, 0o2750)
         expect_saved(save(top, options), 'pass')
+
+    with scene("a refusal leaves a killed run's copy too", is_full, options) as top:
+        kill_a_run(Path('pass'))
+        make_folder('pass', is_full, 0o750, STAFF)
+        expect_refusal(save(top, options), 3, 'group')
+        let_colleague_read('pass', ACCESS)
+        expect_refusal(save(top, options), 3, 'access list')
+
+
+def read_list(path, kind):
+    packed = os.getxattr(path, kind) if kind in os.listxattr(path) else b''
+    return list(struct.iter_unpack('<HHI', packed[4:]))
+
+
+def rights(path):
+    """Everything that anyone may do, by the steps that Linux takes."""
+    stat, entries = os.stat(path), read_list(path, ACCESS)
+    mask = stat.st_mode >> 3 & 7
+    if not entries or not mask:
+        entries = [(OWN_GROUP, mask, 0)]
+
+    def grants(user, groups):
+        if user == stat.st_uid:
+            return [stat.st_mode >> 6]
+        return (
+            [bits & mask for tag, bits, id in entries if (tag, id) == (USER, user)]
+            or [bits & mask for tag, bits, id in entries
+                if tag == GROUP and id in groups or tag == OWN_GROUP and stat.st_gid in groups]
+            or [stat.st_mode])
+
+    found = set()
+    users = [os.geteuid(), COLLEAGUE, COLLEAGUE + 1]
+    for user, *groups in itertools.product(users, *[[None, group] for group in GROUPS]):
+        for bits in grants(user, groups):
+            found |= {(user, *groups, wanted) for wanted in range(1, 8) if bits & wanted == wanted}
+            if bits & 2 and (user == stat.st_uid or not stat.st_mode & 0o1000):
+                found.add((user, *groups, "remove others' files"))
+    return found
+
+
+def names_in_lists(path):
+    return [entry for kind in [ACCESS, DEFAULT] for entry in read_list(path, kind)
+            if entry[0] in [USER, GROUP]]
+
+
+def draw_bits():
+    return rng.choice([0, 5, 5, 7, rng.randrange(8)])
+
+
+def draw_list(path, kind):
+    names = [(USER, draw_bits(), rng.choice([COLLEAGUE, os.geteuid()])),
+             (GROUP, draw_bits(), rng.choice(GROUPS))]
+    set_list(path, kind, draw_bits(), draw_bits(), draw_bits(), rng.sample(names, rng.randint(1, 2)))
+
+
+def draw_parent():
+    os.chown('.', -1, rng.choice([MY_GROUP, STAFF]))
+    os.chmod('.', rng.choice([0o755, 0o2755]))
+    if rng.random() < 0.4:
+        draw_list('.', DEFAULT)
+    elif read_list('.', DEFAULT):
+        os.removexattr('.', DEFAULT)
+
+
+GROUPS = [MY_GROUP, STAFF, max(MY_GROUP, STAFF) + 1]
+saved_count = 0
+for seed in range(1500):
+    rng = random.Random(seed)
+    with scene('seed', seed) as top:
+        is_full, options = rng.choice(KINDS)
+        draw_parent()
+        mode = rng.choice([0o700] * 5 + [0o1700, 0o500]) | draw_bits() << 3 | draw_bits()
+        make_folder('pass', is_full, rng.choice([None, mode, mode]), rng.choice([-1, -1, STAFF]))
+        for kind in [ACCESS, DEFAULT]:
+            if rng.random() < 0.1:
+                draw_list('pass', kind)
+
+        # A save builds inside a hidden copy that it can't clear, and so inherits from that.
+        if rng.random() < 0.2:
+            write('.partial-tree-of-pass/.partial-tree-1/plan.txt', b'Keep this.')
+        if rng.random() < 0.4:
+            draw_parent()
+
+        had, named = rights('pass'), names_in_lists('pass')
+        run = save(top, options, rng.choice([0, 0o002, 0o022, 0o027, 0o077]))
+        assert rights('pass') <= had, rights('pass') - had
+        assert names_in_lists('pass') == named
+        if run.returncode == 0:
+            expect_saved(run, 'pass')
+            saved_count += 1
+        else:
+            expect_refusal(run, 3, 'the new one would')
+
+assert saved_count > 500, saved_count  # So refusing everything doesn't pass.

@@ -4,6 +4,10 @@
 - **Should the rule for pipes cover the hidden copy too?** It was given for the folder alone, but a
   pipe can just as well come from a killed run's hidden copy, which any save clears. To keep rule 14, a
   run with a pipe exits with 2 if that copy holds anything but results, and names the entry.
+- **Is refusing right for the other ways in which a save would open a folder?** To keep rule 16, these
+  also exit with 3: the new folder would inherit a list that gives someone more than the old one did,
+  or give its owner a right that they lacked (as with mode 555), or lose a sticky bit while others may
+  write in it.
 
 ## Rules that must always hold
 1. A packet is never assembled across a missing frame.
@@ -27,6 +31,7 @@
 14. A run never removes a recording that it reads, nor, when it reads a pipe, anything in the folder
     but earlier results.
 15. A refused run leaves the folder as it was.
+16. Saving never gives anyone a right to the folder that they lacked.
 
 ## Other rules
 - A frame is good if its marker, version, spacecraft and checksum are right, and its pointer is
@@ -68,10 +73,11 @@
 - A folder of earlier results has a file named requests.csv directly in it, whatever that holds. A
   link or a folder of that name doesn't count. Without `--replace`, refusing one suggests `--replace`.
   With it, refusing any other folder that has files names requests.csv. Both exit with 3.
-- A folder that's there is replaced by a new one, which may lose its group and some of its
-  permissions, and so can't be named as `.` or through a link.
+- A folder that's there is replaced by a new one, and so can't be named as `.` or through a link. It
+  may lose some of its permissions, or a group that has the same rights as everyone else.
+- A folder's default list, which its new files inherit, counts as an access list.
 - `--replace` also refuses, with exit code 3, a folder that holds a mount or a subfolder that the user
-  can't empty, or whose group has rights of its own that the new folder would lose.
+  can't empty.
 - A run that's killed while it saves leaves a hidden copy of the new or the earlier results beside its
   output, until the next run with that output removes it.
 - `build` replaces its output file. Files that are given for one channel are sent in that order, and

@@ -31,6 +31,8 @@ A run that's refused, or finds no good frame, prints no summary and leaves the f
 | To replace a folder that holds one of the run's recordings. | 2 |
 | If any recording is a pipe, such as `<(zcat west.gz)`, to replace a folder that holds anything but files named requests.csv or instrument-NNNN.pkt. The pipe might come from there. | 2 |
 | A recording that's anywhere under the output's hidden copy, such as .partial-tree-of-pass, with or without `--replace`. A killed run leaves that, and the next one clears it. A pipe is refused while it holds anything but results. | 2 |
+| A folder, empty or not, if the new one would lack its access list, or would lack its group where that group's rights differ from everyone else's. A list or a group that's inherited from the parent folder works. | 3 |
+| A folder, empty or not, if the new one would give anyone more rights in another way: by inheriting a list, by losing a sticky bit, or because the old one was read-only. | 3 |
 
 | Reason in requests.csv | Meaning |
 |-|-|
@@ -115,6 +117,8 @@ most, at 15 to 20 seconds for 1 GB of nothing else. Small frames are slower with
   before it syncs and swaps in the new ones, so what another program puts there from then
   until the swap may be removed too. On a disk that can't swap two folders, such as NFS, SMB or exFAT,
   the folder is missing for a moment. After a kill in that moment, the next run puts it back.
+- Only Linux's POSIX access lists are seen, and not those of NFSv4, SMB or macOS. It's the folder's
+  rights that are compared: the files in it get those of any new file.
 - If the output's name is over 238 bytes, its hidden copy is named by a hash, and any such copy
   counts as the output's. If that output doesn't exist, a pipe from its copy isn't noticed.
 - Everything is held in memory. Two recordings of 1 GB take about 4 seconds and 4.3 GB.
@@ -191,6 +195,8 @@ its checksum, and no such copy differs.
   files alone, and that an output that's a file or a link is refused.
 - The refusals of a pipe. test/kept_recordings.py passes a recording in five ways from each place
   that a save clears.
+- That saving gives nobody a new right. test/rights.py compares everyone's rights before and after, on
+  1,500 drawn folders. It's skipped on a machine with no access lists or no second group.
 - That `--replace` accepts earlier results, and leaves just what a new folder would have.
 - That results appear whole or not at all, and never mixed with earlier ones, despite a kill, a power
   cut, a failing disk or a second run.

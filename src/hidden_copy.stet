@@ -69,3 +69,20 @@ pub fn find_other(out: cli.File, is_expected: fn(Str, system.FileKind) -> Bool) 
 
   none
 }
+
+// During a save, returns the folder that it's building, and those in any other hashed copies.
+pub fn new_folders(out: cli.File) -> List<Path> {
+  find(out).flat_map(top => {
+    // A save that can't clear the copy makes another of the same name inside it.
+    name = system.decode_file_name((top.name() else panic("a copy has a name")).bytes)
+    var innermost = top
+    while is_folder("{innermost}/{name}") { innermost = "{innermost}/{name}" }
+
+    var folders = List<Path>()
+    for entry in io.list(innermost) {
+      if entry.stat.kind is :folder { folders.push("{innermost}/{entry.name}") }
+    }
+
+    folders
+  })
+}

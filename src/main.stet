@@ -17,6 +17,7 @@ import ./instruments
 import ./randomizer
 import ./raw
 import ./recordings
+import ./rights
 
 // The only ways to change a file are two that save all or nothing.
 claim never uses files except [
@@ -162,15 +163,18 @@ fn save_results(results: Extraction, files: [cli.File], has_pipe: Bool, options:
     fail Failure.not_saved("couldn't create the folder {out.display()}: {e.reason}")
   }
 
-  // Even a save that fails clears the hidden copy, so earlier results are judged before any is
-  // tried. If the output can't be looked at, the save says why.
-  if options.replace and ((occupant_of(out) is :earlier_results) catch _ { false }) {
-    return replace_results(results, files, has_pipe, out)
+  // Even a save that fails clears the hidden copy, so the folder is judged before any is tried. If
+  // it can't be looked at, the save says why.
+  match some(occupant_of(out)) catch _ { none } {
+    some(:earlier_results) if options.replace =>
+      return replace_results(results, files, has_pipe, options)
+    some(:empty_folder) => check_foreseen_rights(out)
+    else => {}
   }
 
   // This can't remove a file from the folder, whatever others are doing. It may still find earlier
   // results, if another run has just saved them or it puts back those that a killed run had moved.
-  write_folder(results, has_pipe, out, replace: false) catch error.Error(e) {
+  write_folder(results, has_pipe, options, replace: false) catch error.Error(e) {
     refusal = "couldn't create the folder {out.display()}: {e}"
 
     // A folder that's named as `.` is invalid, whatever it holds.
@@ -180,7 +184,7 @@ fn save_results(results: Extraction, files: [cli.File], has_pipe: Bool, options:
     }
 
     match (occupant, options.replace) {
-      (:earlier_results, true) => replace_results(results, files, has_pipe, out)
+      (:earlier_results, true) => replace_results(results, files, has_pipe, options)
       (:earlier_results, false) =>
         fail Failure.not_saved("{refusal}. To replace the results in it, add --replace")
       (:other_files, true) => fail not_replaced(out, "it has no file named requests.csv")
@@ -230,7 +234,8 @@ fn not_replaced(out: Path, reason: Str) -> Failure {
   :not_saved("couldn't replace the folder {out.display()}: {reason}")
 }
 
-fn replace_results(results: Extraction, files: [cli.File], has_pipe: Bool, out: Path) {
+fn replace_results(results: Extraction, files: [cli.File], has_pipe: Bool, options: Extract) {
+  out = options.out.path()
   if out.name() is none { fail not_replaced(out, "give its own name, and not . or ..") }
   for file in files {
     is_inside = is_stored_in(file.path(), out) catch e { fail not_replaced(out, "{e}") }
@@ -240,8 +245,10 @@ fn replace_results(results: Extraction, files: [cli.File], has_pipe: Bool, out: 
   }
 
   check_contents(has_pipe, out)
-  write_folder(results, has_pipe, out, replace: true) catch error.Error(e) {
-    fail not_replaced(out, "{e}")
+  check_foreseen_rights(out)
+  write_folder(results, has_pipe, options, replace: true) catch error.Error(e) {
+    is_for_group = e.code == "denied" and (rights.is_denied_for_group(out) catch _ { false })
+    fail not_replaced(out, if is_for_group { rights.Change.lost_group.message } else { "{e}" })
   }
 }
 
@@ -259,6 +266,28 @@ fn check_contents(has_pipe: Bool, out: Path) {
   }
 }
 
+// Refuses early, so that nothing is touched. `check_new_rights` decides whatever this can't.
+fn check_foreseen_rights(out: Path) {
+  if (rights.foresee(out) catch _ { none }) is some(change) {
+    fail not_replaced(out, change.message)
+  }
+}
+
+// During a save, compares the folder that it has built with any that this would replace.
+fn check_new_rights(options: Extract) {
+  out = options.out.path()
+  if io.stat_no_follow(out)?.kind is not some(:folder) { return }
+
+  current = rights.of_folder(out)
+  new_folders = hidden_copy.new_folders(options.out)
+  if new_folders.is_empty() { fail not_replaced(out, "its hidden copy is gone") }
+  for folder in new_folders {
+    if current.change_to(rights.of_folder(folder)) is some(change) {
+      fail not_replaced(out, change.message)
+    }
+  }
+}
+
 // A pipe stores nothing, and `is_within` can't place the one that a shell's `<(…)` names.
 fn is_stored_in(input: Path, folder: Path) -> Bool {
   claim if succeeds and not result {
@@ -270,15 +299,16 @@ fn is_stored_in(input: Path, folder: Path) -> Bool {
 }
 
 // The folder appears whole or not at all, so an earlier run's files are never taken for this one's.
-fn write_folder(results: Extraction, has_pipe: Bool, out: Path, replace: Bool) {
-  options = system.TreeOptions {
+fn write_folder(results: Extraction, has_pipe: Bool, options: Extract, replace: Bool) {
+  out = options.out.path()
+  tree = system.TreeOptions {
     max_total_bytes: Size.largest(),
     mode: 0o666,
     allow_empty_target: true,
     replace_target: replace,
   }
 
-  file_trees.save_tree_with(out, options, (edit folder) => {
+  file_trees.save_tree_with(out, tree, (edit folder) => {
     for instrument, file in results.files.by_instrument {
       folder.add_file(instruments.file_name(instrument), add => add(file.bytes))
     }
@@ -291,6 +321,8 @@ fn write_folder(results: Extraction, has_pipe: Bool, out: Path, replace: Bool) {
       if occupant is not :earlier_results { fail error.other("its requests.csv is gone") }
       check_contents(has_pipe, out)
     }
+
+    check_new_rights(options) catch io.Error(e) { fail e.error() }
   })
 }
 

@@ -579,7 +579,7 @@ test "on a disk that can't swap folders, a kill mixes nothing, and the next run 
     write_earlier_results("out")
     earlier = files_in("out")
     command = "extract pass --frame-size 20"
-    operation = each(1..=160)
+    operation = each(1..=200)
     (_, killed) = sim.pause_at_file_operation(
       operation,
       1m,
@@ -587,7 +587,7 @@ test "on a disk that can't swap folders, a kill mixes nothing, and the next run 
       process => sim.kill(process),
     )
 
-    if operation == 160 { expect killed is none }  // So no operation was left out.
+    if operation == 200 { expect killed is none }  // So no operation was left out.
     left = files_in("out")
     expect replace_as_new(command, "out").exit_code == 0
     expect left == earlier or left == files_in("out") or left.is_empty()

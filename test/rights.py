@@ -115,8 +115,12 @@ def rights(path):
 
 
 def names_in_lists(path):
-    return [entry for kind in [ACCESS, DEFAULT] for entry in read_list(path, kind)
-            if entry[0] in [USER, GROUP]]
+    return {(kind, entry) for kind in [ACCESS, DEFAULT] for entry in read_list(path, kind)
+            if entry[0] in [USER, GROUP]}
+
+
+def group_passed_on(path):
+    return os.stat(path).st_gid if os.stat(path).st_mode & 0o2000 else None
 
 
 def draw_bits():
@@ -153,6 +157,7 @@ for seed in range(1500):
 
         # A save builds inside a hidden copy that it can't clear, and so inherits from that.
         if rng.random() < 0.2:
+            os.mkdir('.partial-tree-of-pass', 0o700)
             write('.partial-tree-of-pass/.partial-tree-1/plan.txt', b'Keep this.')
         if rng.random() < 0.4:
             draw_parent()
@@ -160,10 +165,13 @@ for seed in range(1500):
         had, named = rights('pass'), names_in_lists('pass')
         run = save(top, options, rng.choice([0, 0o002, 0o022, 0o027, 0o077]))
         assert rights('pass') <= had, rights('pass') - had
-        assert names_in_lists('pass') == named
+        assert names_in_lists('pass') >= named
         if run.returncode == 0:
             expect_saved(run, 'pass')
             saved_count += 1
+        elif b'blocking a save' in run.stderr:
+            expect_refusal(run, 3, 'remove it and try again')
+            assert group_passed_on('.partial-tree-of-pass') != group_passed_on('.')
         else:
             expect_refusal(run, 3, 'the new one would')
 

@@ -634,3 +634,25 @@ test "a folder that's put to another use while the results are written is kept" 
     }
   })
 }
+
+test "results with no packet don't replace an instrument's file" with scenarios {
+  with_tool(() => {
+    write_file("idle.bin", from_hex(["0d667e0edf9bc3b9f386bba147726c645857576e495c7b7b00"]))
+    write_earlier_results("pass")
+    before = files_in("pass")
+    command = "extract --raw --replace --frame-size 20 idle.bin"
+    expect run_command("{command} -o pass") == no_packet_refusal("pass")
+    expect files_in("pass") == before
+
+    for _ in 0..2 {
+      expect run_command("{command} -o quiet") == CommandResult {
+        stdout: "idle.bin: 1 good frame (0 inverted, 1 randomized, 1 with a damaged marker), "
+          + "8 bits skipped\n",
+      }
+    }
+  })
+}
+
+fn no_packet_refusal(out: Str) -> CommandResult {
+  refusal("no packet was found, so the instruments' files in {out} were kept. Check --frame-size")
+}

@@ -656,3 +656,40 @@ test "results with no packet don't replace an instrument's file" with scenarios 
 fn no_packet_refusal(out: Str) -> CommandResult {
   refusal("no packet was found, so the instruments' files in {out} were kept. Check --frame-size")
 }
+
+// Any choice of frames, so whole packets, parts of them and each kind of idle fill.
+test "--replace never takes a folder from having packets to having none" with scenarios {
+  with_tool(() => {
+    chosen = each(1..64)
+    for index, frame in foreign_frames {
+      write_file("f{index}", if chosen >> index & 1 == 1 { from_hex([frame]) } else { [] })
+    }
+
+    (earlier, had_packets) = each(("instrument-2046.pkt", true), ("instrument-7.txt", false))
+    write_file("out/requests.csv", "")
+    write_file("out/{earlier}", packet(2046, "a"))
+    before = files_in("out")
+
+    command = "extract f0 f1 f2 f3 f4 f5 --frame-size 20"
+    has_packets = run_command("{command} -o new").stdout.contains("instrument")
+    if had_packets and not has_packets {
+      expect run_command("{command} --replace -o out") == no_packet_refusal("out")
+      expect files_in("out") == before
+    } else {
+      _ = replace_as_new(command, "out")
+    }
+  })
+}
+
+test "a run with no packet doesn't replace those that another has just saved" with scenarios {
+  with_tool(() => {
+    write_file("whole", sent())
+    write_file("idle", from_hex([foreign_frames[2]]))
+    write_file("out/requests.csv", "")
+    check_concurrent(
+      "extract idle --replace -o out --frame-size 20",
+      "extract whole --replace -o out --frame-size 20",
+      busy: ["busy"],
+    )
+  })
+}

@@ -73,6 +73,7 @@
 - A folder of earlier results has a file named requests.csv directly in it, whatever that holds. A
   link or a folder of that name doesn't count. Without `--replace`, refusing one suggests `--replace`.
   With it, refusing any other folder that has files names requests.csv. Both exit with 3.
+- An instrument's file is a regular file directly in the folder, whose name has any four digits.
 - A folder that's there is replaced by a new one, and so can't be named as `.` or through a link. It
   may lose some of its permissions, or a group that has the same rights as everyone else.
 - A folder's default list, which its new files inherit, counts as an access list.

@@ -210,7 +210,11 @@ fn may_feed_pipe(entry: Str) -> Failure {
 }
 
 fn is_result(name: Str, kind: system.FileKind) -> Bool {
-  kind is :file and (name == "requests.csv" or instruments.is_file_name(name))
+  (kind is :file and name == "requests.csv") or is_instrument_file(name, kind)
+}
+
+fn is_instrument_file(name: Str, kind: system.FileKind) -> Bool {
+  kind is :file and instruments.is_file_name(name)
 }
 
 fn requests_in(folder: Path) -> Path { "{folder}/requests.csv" }
@@ -244,7 +248,7 @@ fn replace_results(results: Extraction, files: [cli.File], has_pipe: Bool, optio
     }
   }
 
-  check_contents(has_pipe, out)
+  check_contents(results, has_pipe, out)
   check_foreseen_rights(out)
   write_folder(results, has_pipe, options, replace: true) catch error.Error(e) {
     is_for_group = e.code == "denied" and (rights.is_denied_for_group(out) catch _ { false })
@@ -253,16 +257,24 @@ fn replace_results(results: Extraction, files: [cli.File], has_pipe: Bool, optio
 }
 
 // Fails if the earlier results' folder holds something that this run mustn't remove.
-fn check_contents(has_pipe: Bool, out: Path) {
+fn check_contents(results: Extraction, has_pipe: Bool, out: Path) {
   claim if succeeds {
     last io.list(out) returned held
       and (not has_pipe or every entry in held { is_result(entry.name, entry.stat.kind) })
+      and (not results.files.by_instrument.is_empty()
+        or every entry in held { not is_instrument_file(entry.name, entry.stat.kind) })
   }
 
   entries = io.list(out) catch e { fail not_replaced(out, "{e}") }
   if has_pipe
       and entries.first_where(entry => not is_result(entry.name, entry.stat.kind)) is some(other) {
     fail may_feed_pipe("{other.name} from {out.display()}")
+  }
+
+  had_packets = entries.any(entry => is_instrument_file(entry.name, entry.stat.kind))
+  if had_packets and results.files.by_instrument.is_empty() {
+    kept = "the instruments' files in {out.display()} were kept"
+    fail Failure.bad_input("no packet was found, so {kept}. Check --frame-size")
   }
 }
 
@@ -319,7 +331,7 @@ fn write_folder(results: Extraction, has_pipe: Bool, options: Extract, replace: 
     if replace {
       occupant = occupant_of(out) catch e { fail e.error() }
       if occupant is not :earlier_results { fail error.other("its requests.csv is gone") }
-      check_contents(has_pipe, out)
+      check_contents(results, has_pipe, out)
     }
 
     check_new_rights(options) catch io.Error(e) { fail e.error() }

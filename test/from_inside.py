@@ -8,3 +8,37 @@ for out in ['.', '../pass']:
         before = snapshot(top)
         expect_refusal(extract('--replace', '/dev/stdin', '-o', out, input=WEST), 3, 'outside')
         assert snapshot(top) == before
+
+# However the folder is named, and whatever else is wrong, the advice comes first and then works.
+with scene('every name') as top:
+    write_earlier_results('pass')
+    os.makedirs('pass/plots/old')
+    os.symlink('pass', 'alias')
+    os.symlink('.', 'here')
+    east = write(top / 'east.bin', WEST)
+    refused_anyway = [
+        '/dev/stdin',
+        write(top / 'pass/west.bin', WEST),
+        write(top / '.partial-tree-of-pass/.partial-tree-1/west.bin', WEST),
+        write(top / 'idle.bin', bytes.fromhex('1acffc1d407f0000000007fe55555555555555555555b5d3')),
+    ]
+
+    os.chmod('.partial-tree-of-pass', 0o700)
+    before = snapshot(top)
+    for cwd, up in [('pass', '.'), ('alias', '.'), ('pass/plots/old', '../..')]:
+        names = ['pass', 'pass/', 'pass/.', 'pass/plots/..', 'alias', 'alias/', 'here/pass']
+        for out in [up, *[f'{above}/{name}' for above in [f'{up}/..', top] for name in names]]:
+            for recording in [east, *refused_anyway]:
+                run = extract('--replace', recording, '-o', out, cwd=cwd, input=WEST)
+                expect_refusal(run, 3, 'outside')
+
+    assert snapshot(top) == before
+    os.mkdir('pass-2')
+    expect_saved(extract('--replace', east, '-o', '../pass', cwd='pass-2'), 'pass')
+
+with scene('an empty folder, which leaves the working folder removed') as top:
+    east = write(top / 'east.bin', WEST)
+    os.mkdir('pass')
+    os.chdir('pass')
+    for _ in range(2):
+        expect_saved(extract('--replace', east, '-o', top / 'pass'), top / 'pass')

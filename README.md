@@ -28,6 +28,7 @@ A run that's refused, or finds no good frame, prints no summary and leaves the f
 
 | `extract` refuses | Exit code |
 |-|-|
+| To replace earlier results that are the working folder or contain it. Run it from outside. This comes before the others here. | 3 |
 | To replace a folder that holds one of the run's recordings. | 2 |
 | If any recording is a pipe, such as `<(zcat west.gz)`, to replace a folder that holds anything but files named requests.csv or instrument-NNNN.pkt. The pipe might come from there. | 2 |
 | A recording that's anywhere under the output's hidden copy, such as .partial-tree-of-pass, with or without `--replace`. A killed run leaves that, and the next one clears it. A pipe is refused while it holds anything but results. | 2 |
@@ -194,8 +195,8 @@ its checksum, and no such copy differs.
   which bytes are saved under each, and the text of requests.csv.
 - That a link to an input counts as that input, that saving without `--replace` leaves a folder with
   files alone, and that an output that's a file or a link is refused.
-- The refusals of a pipe and of a run with no packet. test/kept_recordings.py passes a recording in
-  five ways from each place that a save clears.
+- The refusals of a pipe, of a run with no packet and of one from inside the folder.
+  test/kept_recordings.py passes a recording in five ways from each place that a save clears.
 - That saving gives nobody a new right. test/rights.py compares everyone's rights before and after, on
   1,500 drawn folders. It's skipped on a machine with no access lists or no second group.
 - That `--replace` accepts earlier results, and leaves just what a new folder would have.

@@ -159,6 +159,10 @@ fn extract(files: [cli.File], options: Extract, link: Link) -> Bool {
 
 fn save_results(results: Extraction, files: [cli.File], has_pipe: Bool, options: Extract) {
   out = options.out.path()
+  if options.replace and is_working_in_results(out) {
+    fail not_replaced(out, "run this from outside it")
+  }
+
   check_hidden_copy(files, has_pipe, options.out) catch io.Error(e) {
     fail Failure.not_saved("couldn't create the folder {out.display()}: {e.reason}")
   }
@@ -190,6 +194,14 @@ fn save_results(results: Extraction, files: [cli.File], has_pipe: Bool, options:
       (:other_files, true) => fail not_replaced(out, "it has no file named requests.csv")
       else => fail Failure.not_saved(refusal)
     }
+  }
+}
+
+// Unlike `occupant_of`, this follows a link at the output's name. A working folder that was removed
+// or can't be searched doesn't stop a run, and the runtime never lets a save remove it anyway.
+fn is_working_in_results(out: Path) -> Bool {
+  (io.is_within(".", out) and io.stat_no_follow(requests_in(out))?.kind is some(:file)) catch _ {
+    false
   }
 }
 

@@ -50,6 +50,9 @@ pub spec fn finds_just_survivors(copies: [Frame]) -> Bool {
 }
 
 pub fn extract(good_frames: [Frame], link: Link) -> Extraction {
+  // No results come from a channel whose frames have no beginning.
+  claim every channel in 0..63 { not passes.form_a_circle(on_channel(good_frames, channel)) }
+
   // Each packet that's found on channels 0 to 62 is filed once, and nothing else is.
   claim result.files.given
     == range_list(0, 63).flat_map(channel => found_in(on_channel(good_frames, channel)))

@@ -23,6 +23,11 @@ pub spec fn is_good(copies: [Frame], counter: Counter) -> Bool {
   is_heard(copies, counter) and not is_disputed(copies, counter)
 }
 
+// Whether the good frames go all the way around the counter, so that the last leads into the first.
+pub spec fn form_a_circle(copies: [Frame]) -> Bool {
+  every counter: Counter { is_good(copies, counter) }
+}
+
 spec fn is_fair(verdict: Heard, counter: Counter, copies: [Frame]) -> Bool {
   match verdict {
     :agreed(frame) => frame.counter == counter and copies.has(frame) and every other in copies {

@@ -12,7 +12,7 @@
 ## Rules that must always hold
 1. A packet is never assembled across a missing frame.
 2. Every packet that lies wholly in good consecutive frames is recovered. After a loss, extraction
-   resumes at the next valid pointer.
+   resumes at the next valid pointer. Rule 17 outranks this.
 3. A packet is recovered once, however many stations heard it.
 4. Idle fill never appears in an instrument's file, and nor does another instrument's packet.
 5. Every frame that's missing between two good ones of its channel is requested again, and a frame
@@ -32,6 +32,7 @@
     but earlier results.
 15. A refused run leaves the folder as it was.
 16. Saving never gives anyone a right to the folder that they lacked.
+17. A run is refused if a channel other than 63 has a good, undisputed frame for every counter.
 
 ## Other rules
 - A frame is good if its marker, version, spacecraft and checksum are right, and its pointer is
@@ -51,8 +52,8 @@
   with it. The frame stays disputed until the recording with the wrong copy is left out.
 - At the ends of a pass, only the frames that a cut packet shows to exist are requested.
 - A channel whose counters span more than 8,388,608 frames is taken to begin after the widest gap in
-  them, which isn't requested as missing. If that guess is wrong, packets come out of order, and if
-  there's no gap at all, the channel's last frame may be joined to its first.
+  them, which isn't requested as missing. If that guess is wrong, packets come out of order, and
+  the channel's last frame may be joined to its first.
 - Skipped bytes or bits don't change the exit code, even if one recording has no good frame.
 - A lone frame that's far from the rest of its channel is trusted.
 - Idle fill is a packet of instrument 2047, a frame whose pointer is 0x7FE, or a frame on channel 63.

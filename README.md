@@ -28,7 +28,8 @@ A run that's refused, or finds no good frame, prints no summary and leaves the f
 
 | `extract` refuses | Exit code |
 |-|-|
-| To replace earlier results that are the working folder or contain it. Run it from outside. This comes before the others here. | 3 |
+| A channel other than 63 that has a good, undisputed frame for each of its 16,777,216 counters, since nothing shows where it began. | 2 |
+| To replace earlier results that are the working folder or contain it. Run it from outside. This comes before those below. | 3 |
 | To replace a folder that holds one of the run's recordings. | 2 |
 | If any recording is a pipe, such as `<(zcat west.gz)`, to replace a folder that holds anything but files named requests.csv or instrument-NNNN.pkt. The pipe might come from there. | 2 |
 | A recording that's anywhere under the output's hidden copy, such as .partial-tree-of-pass, with or without `--replace`. A killed run leaves that, and the next one clears it. A pipe is refused while it holds anything but results. | 2 |
@@ -108,6 +109,8 @@ most, at 15 to 20 seconds for 1 GB of nothing else. Small frames are slower with
   frames of each channel. `build` refuses to make more. If `extract` sees that they don't, it saves
   what it finds, warns that the order is a guess, and exits with 1. It can't always see that, since
   a single gap of more than 8,388,608 frames looks like a shorter one the other way around.
+- A false join, which files a packet that was never sent, remains possible where the order is a
+  guess, or where two passes reuse counters. The second may leave no sign, and exit with 0.
 - A CRC-16 passes about one badly damaged frame in 65,536. A second station's copy exposes it,
   unless the damage changed its channel or counter. It then passes for another frame, so its packets
   may be written twice, and the millions of frames between it and the rest may be requested. A
@@ -139,6 +142,8 @@ its checksum, and no such copy differs.
   as sent is defined in src/transmissions.stet.
 - Whatever the frames hold, a disputed frame isn't used, each packet lies whole in frames with
   consecutive counters, no two packets share a byte, and each that's found is filed once.
+- The frames are refused as having no beginning exactly when a channel other than 63 has a good one
+  for every counter. Those from one `build` never are.
 - An instrument's file has its own packets and nothing else. Idle packets, frames of idle data and
   channel 63 reach no file.
 

@@ -18,6 +18,16 @@ pub data ChannelTally {
 // it was taken to begin and end with.
 pub data Guess { channel: Channel, first: Counter, last: Counter }
 
+// The failure for a channel whose good frames use every counter. Wherever it was taken to begin,
+// its last frame might be joined to its first.
+pub data NoBeginning { channel: Channel }
+
+pub NoBeginning is Shown {
+  fn text(self) -> LogLine {
+    "channel {@channel} has a good frame for every counter, so nothing shows where it began"
+  }
+}
+
 pub data Extraction {
   files: instruments.Files,
   requests: Requests,
@@ -50,35 +60,47 @@ pub spec fn finds_just_survivors(copies: [Frame]) -> Bool {
 }
 
 pub fn extract(good_frames: [Frame], link: Link) -> Extraction {
-  // No results come from a channel whose frames have no beginning.
-  claim every channel in 0..63 { not passes.form_a_circle(on_channel(good_frames, channel)) }
+  // No results come from a channel whose frames have no beginning, and nothing else is refused.
+  claim succeeds
+    == every channel in 0..63 { not passes.form_a_circle(on_channel(good_frames, channel)) }
 
   // Each packet that's found on channels 0 to 62 is filed once, and nothing else is.
-  claim result.files.given
-    == range_list(0, 63).flat_map(channel => found_in(on_channel(good_frames, channel)))
+  claim if succeeds {
+    result.files.given
+      == range_list(0, 63).flat_map(channel => found_in(on_channel(good_frames, channel)))
+  }
 
-  claim every channel in 0..63 { finds_just_survivors(on_channel(good_frames, channel)) }
+  claim if succeeds {
+    every channel in 0..63 { finds_just_survivors(on_channel(good_frames, channel)) }
+  }
 
   // A frame that's missing between two others is requested, and so is a disputed one. No frame is
   // requested twice, and a good one never is.
-  claim every channel in 0..63 {
-    result.requests.are_right(channel, on_channel(good_frames, channel))
+  claim if succeeds {
+    every channel in 0..63 {
+      result.requests.are_right(channel, on_channel(good_frames, channel))
+    }
   }
 
-  claim every counter: Counter { result.requests.reasons(63, counter) == [] }
+  claim if succeeds {
+    every counter: Counter { result.requests.reasons(63, counter) == [] }
+  }
 
   // Those claims need a channel's counters to fit in a span. If they don't, that's reported.
-  claim every channel in 0..63 {
-    result.has_guess(channel) == not passes.fit_in_some_span(on_channel(good_frames, channel))
+  claim if succeeds {
+    every channel in 0..63 {
+      result.has_guess(channel) == not passes.fit_in_some_span(on_channel(good_frames, channel))
+    }
   }
 
-  claim if result.is_complete() {
+  claim if succeeds and result.is_complete() {
     every channel in 0..63 { passes.fit_in_some_span(on_channel(good_frames, channel)) }
   }
 
   var extraction = Extraction { files: instruments.Files(), requests: Requests(), channels: [] }
   by_channel = good_frames.group_by(frame => frame.channel)
   for channel in 0..frames.idle_channel {
+    invariant every done in 0..channel { not passes.form_a_circle(on_channel(good_frames, done)) }
     invariant extraction.files.given
       == range_list(0, channel).flat_map(done => found_in(on_channel(good_frames, done)))
     invariant every done in 0..channel { finds_just_survivors(on_channel(good_frames, done)) }
@@ -98,6 +120,7 @@ pub fn extract(good_frames: [Frame], link: Link) -> Extraction {
     prove finds_just_survivors([]) by { runs.nothing_survives_unheard() }
     prove identical(by_channel.get(channel) else [], on_channel(good_frames, channel))
     prove found_in([]) == []
+    prove not passes.is_good([], 0)
     prove passes.fit_in_span(0, [])
     if by_channel.get(channel) is some(copies) { extraction.add_channel(channel, copies, link) }
   }
@@ -109,9 +132,10 @@ fn Extraction.add_channel(edit self, channel: Channel, copies: [Frame], link: Li
   proved require every counter: Counter { @requests.reasons(channel, counter) == [] }
   proved require copies.size > 0
 
-  claim @files.given == old @files.given + found_in(copies)
-  claim finds_just_survivors(copies)
-  claim @requests.are_right(channel, copies)
+  claim fails == passes.form_a_circle(copies)
+  claim if succeeds { @files.given == old @files.given + found_in(copies) }
+  claim if succeeds { finds_just_survivors(copies) }
+  claim if succeeds { @requests.are_right(channel, copies) }
   claim every other: Channel {
     every counter: Counter {
       if other != channel {
@@ -120,12 +144,15 @@ fn Extraction.add_channel(edit self, channel: Channel, copies: [Frame], link: Li
     }
   }
 
-  claim every other: Int {
+  claim fails or every other: Int {
     @has_guess(other)
       == ((old self).has_guess(other) or (other == channel and not passes.fit_in_some_span(copies)))
   }
 
   passes.Merged { heard, order, trusted, is_guess } = passes.merge(copies)
+  proof passes.count_shows_a_circle(trusted, copies)
+  if trusted.size == frames.counter_count { fail NoBeginning { channel } }
+
   (first, last) = (order[0], order[order.size - 1])
   if is_guess { @guesses.push(Guess { channel, first, last }) }
 

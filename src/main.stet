@@ -148,7 +148,7 @@ fn extract(files: [cli.File], options: Extract, link: Link) -> Bool {
     fail Failure.bad_input("no good frame was found. Check --frame-size and --spacecraft{hint}")
   }
 
-  results = extraction.extract(good_frames, link)
+  results = extraction.extract(good_frames, link) catch e { fail Failure.bad_input("{e}") }
   save_results(results, files, has_pipe, options)
   io.write_stdout(summary + results.summary()) catch e {
     fail Failure.not_saved("the results were saved, but the summary was lost: {e}")

@@ -4,6 +4,7 @@ import ./frames { Counter, Frame, Link }
 import ./framing { DataChannel, Stream, are_sent_for, build }
 import ./instruments { share }
 import ./packets { Instrument }
+import ./passes
 import ./randomizer
 import ./raw
 import ./recordings { scan }
@@ -114,6 +115,26 @@ pub proof fn built_frames_are_explained(
   prove every frame in on_channel(heard, channel) {
     streams[channel].as_sent(link, first).has(frame)
   }
+}
+
+// Nor does `extract` refuse the frames from `build`, which the claims above take for granted.
+pub proof fn built_frames_form_no_circle(
+  sent: [Frame],
+  streams: Streams,
+  link: Link,
+  first: Counter,
+  channel: DataChannel,
+) {
+  require are_sent_for(sent, streams, link, first)
+
+  claim not passes.form_a_circle(on_channel(sent, channel))
+
+  if streams.has(channel) {
+    built_frames_are_explained(sent, sent, streams, link, first, channel)
+  }
+
+  prove passes.fit_in_span(first, on_channel(sent, channel))
+  prove not passes.is_good(on_channel(sent, channel), frames.counter_after(first, 16_777_215))
 }
 
 proof fn channel_comes_back(

@@ -55,3 +55,17 @@ proof fn ends_show_the_span(order: [Counter], heard: Map<Counter, Heard>, copies
 
   prove every frame in copies { order.has(frame.counter) }
 }
+
+// There's one trusted frame for each good counter, so it's enough to count them.
+pub proof fn count_shows_a_circle(trusted: [Frame], copies: [Frame]) {
+  require are_the_good_ones(trusted, copies), are_different(trusted.map(frame => frame.counter))
+
+  claim (trusted.size == 16_777_216) == form_a_circle(copies)
+
+  pigeonhole_in_range(trusted, frame => frame.counter, 0, 16_777_216)
+  if form_a_circle(copies) {
+    counters = trusted.map(frame => Int(frame.counter))
+    prove every counter: Counter { is_good(copies, counter) and counters.has(counter) }
+    pigeonhole(range_list(0, 16_777_216), counter => counter, counters)
+  }
+}

@@ -183,6 +183,9 @@ its checksum, and no such copy differs.
   is requests.csv, directly in the folder, is only tested.
 - It also checks that none of the run's recordings is in the folder. That leaves out one that's read
   through a pipe.
+- It also lists the folder, and goes no further if the run has a pipe and that holds anything but
+  results, or has no packet and that holds an instrument's file. Recognizing a pipe and the results'
+  names is only tested.
 - No save is tried until each recording has been checked against the hidden copy. That the check
   finds one that's there is only tested.
 - No input makes the program's own code index out of range or overflow, apart from the summary's
@@ -200,7 +203,7 @@ its checksum, and no such copy differs.
   which bytes are saved under each, and the text of requests.csv.
 - That a link to an input counts as that input, that saving without `--replace` leaves a folder with
   files alone, and that an output that's a file or a link is refused.
-- The refusals of a pipe, of a run with no packet and of one from inside the folder.
+- That a run from inside the folder is refused, as is a pipe while the hidden copy holds other files.
   test/kept_recordings.py passes a recording in five ways from each place that a save clears.
 - That saving gives nobody a new right. test/rights.py compares everyone's rights before and after, on
   1,500 drawn folders. It's skipped on a machine with no access lists or no second group.

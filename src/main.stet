@@ -365,6 +365,11 @@ fn run(options: Options) -> u8 {
         and every file in files { is_stored_in(file.path(), target) returned false })
   }
 
+  // Nor is it replaced until all that it holds has been checked.
+  claim before file_trees.save_tree_with(target, tree, _) {
+    not tree.replace_target or check_contents(out: target) returned _
+  }
+
   // Any save clears the output's hidden copy, so none is tried while a recording is in that.
   claim before file_trees.save_tree_with(target, _, _) {
     options.command is :extract(files, Extract { out, .. })

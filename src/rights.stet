@@ -7,9 +7,11 @@ import unix { FileInfo, Process }
 const sticky_bit = 0o1000
 const set_group_bit = 0o2000
 
+type Bits = Int where 0 <= it <= 7  // read, write and search
+
 // An entry of a POSIX access list. The mask limits all but the owner and everyone else.
 type Holder = owner | user(Int) | own_group | group(Int) | mask | everyone_else
-data Entry { holder: Holder, bits: Int }
+data Entry { holder: Holder, bits: Bits }
 
 pub type Rights {
   owner: Int,
@@ -55,10 +57,10 @@ fn parse_entry(bytes: [u8]) -> Entry? {
     else => return none
   }
 
-  Entry { holder, bits: try bytes.le16(2) }
+  Entry { holder, bits: try Bits.of(try bytes.le16(2)) }
 }
 
-fn bits_for(list: [Entry], holder: Holder) -> Int? {
+fn bits_for(list: [Entry], holder: Holder) -> Bits? {
   list.first_where(entry => entry.holder == holder)?.bits
 }
 

@@ -84,9 +84,6 @@ proof fn frames_come_back(
   claim extract(heard, link).files.contents(instrument)
     == range_list(0, 63).flat_map(channel => share(packets_on(streams, channel), instrument))
 
-  results = extract(heard, link)
-  prove results.files.given
-    == range_list(0, 63).flat_map(channel => found_in(on_channel(heard, channel)))
   prove every channel in 0..63 {
     share(found_in(on_channel(heard, channel)), instrument)
       == share(packets_on(streams, channel), instrument)
@@ -129,11 +126,6 @@ pub proof fn built_frames_form_no_circle(
 
   claim not passes.form_a_circle(on_channel(sent, channel))
 
-  if streams.has(channel) {
-    built_frames_are_explained(sent, sent, streams, link, first, channel)
-  }
-
-  prove passes.fit_in_span(first, on_channel(sent, channel))
   prove not passes.is_good(on_channel(sent, channel), frames.counter_after(first, 16_777_215))
 }
 

@@ -65,7 +65,6 @@ pub proof fn count_shows_a_circle(trusted: [Frame], copies: [Frame]) {
   pigeonhole_in_range(trusted, frame => frame.counter, 0, 16_777_216)
   if form_a_circle(copies) {
     counters = trusted.map(frame => Int(frame.counter))
-    prove every counter: Counter { is_good(copies, counter) and counters.has(counter) }
     pigeonhole(range_list(0, 16_777_216), counter => counter, counters)
   }
 }

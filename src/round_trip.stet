@@ -35,7 +35,7 @@ pub proof fn what_is_built_comes_back(
   frames_come_back(scan(recording, link).good_frames, streams, link, first, instrument)
 }
 
-// Rules 8 and 9: the claims on `raw.restore` hold for the frames that `extract` is given.
+// Rules 1 and 8: the claims on `raw.restore` hold for the frames that `extract` is given.
 pub proof fn restored_frames_are_found(heard: List<u8>, link: Link) {
   require raw.restore(heard, link) returns _
     and scan(raw.restore(heard, link).recording, link) returns _
@@ -43,7 +43,7 @@ pub proof fn restored_frames_are_found(heard: List<u8>, link: Link) {
   claim raw.are_right(scan(raw.restore(heard, link).recording, link).good_frames, heard, link)
 }
 
-// Rule 10: the same as rule 6, when the recording is read as a raw one, randomized or not.
+// Rule 6 again, when the recording is read as a raw one, randomized or not.
 pub proof fn what_is_built_comes_back_raw(
   streams: Streams,
   link: Link,

@@ -1,18 +1,11 @@
 // These tests run the real main on a simulated machine.
-import codec
 import sim
 import server/scenarios {
   CommandResult, check_all_or_nothing, check_concurrent, main_host, read_file, read_file_bytes,
   remove_file, run_command, write_file,
 }
-import ./samples { packet }
-
-// At --frame-size 20, the packets begin in frames 0, 0, 3 and 4, and fill five frames exactly.
-fn camera() -> List<u8> {
-  concat([packet(42, "a"), packet(42, "b".repeat(20)), packet(42, "c"), packet(42, "dddd")])
-}
-
-fn magnetometer() -> List<u8> { packet(7, "north") + packet(7, "south") }
+import ./sample_recordings { foreign_frames }
+import ./samples { camera, from_hex, magnetometer, packet, pictures }
 
 fn with_tool(scene: fn()) {
   scenarios.run(main, autostart: false, () => {
@@ -53,16 +46,8 @@ test "the options reach the frames' headers, and extract reads them back" with s
   })
 }
 
-fn from_hex(parts: [Text]) -> List<u8> { codec.from_hex(parts.join("")) else panic("it's hex") }
-
 fn build_randomized() {
-  write_file("camera.pkt", from_hex([
-    "002a4008000860435263386575506b",
-    "002a005900084d3c523c437451715e",
-    "002a40360008633b733b5e60545f4d",
-    "002a40120008594434515c343e6574",
-  ]))
-
+  write_file("camera.pkt", pictures())
   expect run_command("build --randomize --frame-size 20 -c 0=camera.pkt -o sent.bin")
     == CommandResult {}
 }
@@ -143,19 +128,9 @@ test "extract gives back what build was given" with scenarios {
   })
 }
 
-// Another encoder made these frames, so they have the idle fill that `build` never writes.
-const foreign_frames: List<Text> = [
-  "1acffc1d4045ffffff000000002ac0000000610007c06f4c",  // a packet, and half of the next header
-  "1acffc1d40450000000007fe555555555555555555553104",  // idle data, after the counter's wrap
-  "1acffc1d407f0000000007fe55555555555555555555b5d3",  // channel 63
-  "1acffc1d40450000010007ff00000e6e6f7274682d6ec47a",  // no packet begins
-  "1acffc1d40450000020000086f7274687765737407ffc38a",  // an idle packet begins
-  "1acffc1d40450000030007ffc0000005555555555555c49a",
-]
-
 test "extract reads a recording that build didn't make" with scenarios {
   with_tool(() => {
-    write_file("pass", from_hex(foreign_frames))
+    write_file("pass", foreign_frames().join([]))
     expect run_command("extract pass -o out --frame-size 20").exit_code == 0
     expect contents("out/instrument-0042.pkt") == packet(42, "a")
     expect contents("out/instrument-0007.pkt") == packet(7, "north-northwest")
@@ -254,7 +229,7 @@ test "extract refuses recordings that it can't use, and writes nothing" with sce
 test "a randomized recording needs --raw, which gives back what build was given" with scenarios {
   with_tool(() => {
     build_randomized()
-    write_file("west.bin", from_hex(["33597fc3a8080000000000000005480100010c086a4c78067f"]))
+    write_file("west.bin", sample_recordings.start_of_pictures())
     expect run_command("extract --frame-size 20 sent.bin -o plain")
       == refusal("no good frame was found. Check --frame-size and --spacecraft, or try --raw")
 
@@ -274,11 +249,7 @@ test "a randomized recording needs --raw, which gives back what build was given"
 
 test "a slip costs one frame, which is requested" with scenarios {
   with_tool(() => {
-    write_file("slip.bin", from_hex([
-      "c6b37e03501016d481dfb400044a73d08000c8bbc8b93e2fc6",
-      "b37d47501016d4820a7400024a786a4000cca042203b0e235d",
-      "ed83a8080b6a413629000125342520007a6621c5a32161",
-    ]))
+    write_file("slip.bin", sample_recordings.slip())
 
     expect run_command("extract --raw --frame-size 20 slip.bin -o out") == CommandResult {
       exit_code: 1,
@@ -294,11 +265,7 @@ test "a slip costs one frame, which is requested" with scenarios {
 
 test "a marker may have three wrong bits, but not four" with scenarios {
   with_tool(() => {
-    write_file("markers.bin", from_hex([
-      "62180171206ee886922ef3a1b595546e2c25d3a81b2e161f05",
-      "667e0e2035101921693000097cdebe0001c6b24f48ed858d67",
-      "7e0a2035101921cd8800057cecb18001c3807907615c39",
-    ]))
+    write_file("markers.bin", sample_recordings.damaged_markers())
 
     expect run_command("extract --raw --frame-size 20 markers.bin -o out") == CommandResult {
       exit_code: 1,
@@ -312,12 +279,7 @@ test "a marker may have three wrong bits, but not four" with scenarios {
   })
 }
 
-fn write_flip() {
-  write_file("flip.bin", from_hex([
-    "30567f606a021208e888be4000d7936c50001d59cbaf37471e",
-    "53003e240f5b022772477436321f25e584b1145f191c3d6d",
-  ]))
-}
+fn write_flip() { write_file("flip.bin", sample_recordings.flip()) }
 
 test "a flip between frames costs nothing" with scenarios {
   with_tool(() => {
@@ -334,13 +296,8 @@ test "a flip between frames costs nothing" with scenarios {
 }
 
 fn write_east_and_west() {
-  write_file("east.bin", from_hex([
-    "3e53003e240c29132b5b3274374c71f2a584b072784215505e",
-    "53003e240c29132b462f74374c7f6ce584b3423d6414de9e53",
-    "003e240c29132b7f2474364c7473e584b2104fda8c5206",
-  ]))
-
-  write_file("west.bin", from_hex(["d6b37d07501d5803745a5a0007452d1f4000e0b985d88b013e"]))
+  write_file("east.bin", sample_recordings.east())
+  write_file("west.bin", sample_recordings.west())
 }
 
 test "raw copies are compared once they're restored" with scenarios {
@@ -484,7 +441,7 @@ test "one folder takes each extraction in turn, and a run that fails leaves it a
 
 fn write_earlier_results(folder: Str) {
   write_file("{folder}/requests.csv", "channel,first,last,reason\n0,2,2,missing\n")
-  write_file("{folder}/instrument-0007.pkt", from_hex(["00074000000361626364"]))
+  write_file("{folder}/instrument-0007.pkt", packet(7, "abcd"))
   write_file("{folder}/checksums.txt", "stale\n")
   write_file("{folder}/plots/instrument-0007.txt", "stale\n")
 }
@@ -637,7 +594,7 @@ test "a folder that's put to another use while the results are written is kept" 
 
 test "results with no packet don't replace an instrument's file" with scenarios {
   with_tool(() => {
-    write_file("idle.bin", from_hex(["0d667e0edf9bc3b9f386bba147726c645857576e495c7b7b00"]))
+    write_file("idle.bin", sample_recordings.idle())
     write_earlier_results("pass")
     before = files_in("pass")
     command = "extract --raw --replace --frame-size 20 idle.bin"
@@ -661,8 +618,8 @@ fn no_packet_refusal(out: Str) -> CommandResult {
 test "--replace never takes a folder from having packets to having none" with scenarios {
   with_tool(() => {
     chosen = each(1..64)
-    for index, frame in foreign_frames {
-      write_file("f{index}", if chosen >> index & 1 == 1 { from_hex([frame]) } else { [] })
+    for index, frame in foreign_frames() {
+      write_file("f{index}", if chosen >> index & 1 == 1 { frame } else { [] })
     }
 
     (earlier, had_packets) = each(("instrument-2046.pkt", true), ("instrument-7.txt", false))
@@ -684,7 +641,7 @@ test "--replace never takes a folder from having packets to having none" with sc
 test "a run with no packet doesn't replace those that another has just saved" with scenarios {
   with_tool(() => {
     write_file("whole", sent())
-    write_file("idle", from_hex([foreign_frames[2]]))
+    write_file("idle", foreign_frames()[2])
     write_file("out/requests.csv", "")
     check_concurrent(
       "extract idle --replace -o out --frame-size 20",

@@ -1,4 +1,7 @@
 // Sample data for the tests, written from the formats' descriptions and not with the code.
+import codec
+
+pub fn from_hex(parts: [Text]) -> List<u8> { codec.from_hex(parts.join("")) else panic("it's hex") }
 
 pub fn packet(instrument: Int, body: [u8]) -> List<u8> {
   var bytes = List<u8>()
@@ -7,6 +10,24 @@ pub fn packet(instrument: Int, body: [u8]) -> List<u8> {
   bytes.put_be16(u16(body.size - 1))
   bytes.extend(body)
   bytes
+}
+
+// At --frame-size 20, the packets begin in frames 0, 0, 3 and 4, and fill five frames exactly.
+pub fn camera() -> List<u8> {
+  concat([packet(42, "a"), packet(42, "b".repeat(20)), packet(42, "c"), packet(42, "dddd")])
+}
+
+pub fn magnetometer() -> List<u8> { packet(7, "north") + packet(7, "south") }
+
+// Four packets of instrument 42, each with nine bytes of data. Their sequence flags and counts
+// vary.
+pub fn pictures() -> List<u8> {
+  from_hex([
+    "002a4008000860435263386575506b",
+    "002a005900084d3c523c437451715e",
+    "002a40360008633b733b5e60545f4d",
+    "002a40120008594434515c343e6574",
+  ])
 }
 
 // Each byte's highest bit comes first.

@@ -4,7 +4,11 @@ import server/scenarios {
   CommandResult, check_all_or_nothing, check_concurrent, main_host, read_file, read_file_bytes,
   remove_file, run_command, write_file,
 }
-import ./sample_recordings { foreign_frames }
+import ./commands {
+  bad_input, build_randomized, contents, damaged, expect_flip_results, files_in, no_packet_for,
+  not_saved, replace_as_new, sent, write_earlier_results, write_east_and_west, write_flip,
+}
+import ./sample_recordings { east_and_west_summary, flip_summary, foreign_frames }
 import ./samples { camera, from_hex, magnetometer, packet, pictures }
 
 fn with_tool(scene: fn()) {
@@ -15,41 +19,29 @@ fn with_tool(scene: fn()) {
   })
 }
 
-fn contents(path: Str) -> List<u8> { read_file_bytes(path) else panic("{path} is missing") }
-
-fn refusal(message: Str) -> CommandResult {
-  CommandResult { exit_code: 2, stderr: "framex: {message}\n" }
-}
-
 test "build writes whole frames" with scenarios {
   with_tool(() => {
-    expect run_command("build -c 0=camera -c 5=magnetometer -o pass --frame-size 20")
+    expect run_command("build -c 0=camera -c 5=magnetometer -o sent.bin --frame-size 20")
       == CommandResult {}
 
-    expect contents("pass").size == (5 + 3) * 24
-    expect run_command("build -c 0=camera -c 0=magnetometer -o pass") == CommandResult {}
-    expect contents("pass").size == 4 + 1115
-    expect contents("pass")[12..].starts_with(camera() + magnetometer())
+    expect contents("sent.bin").size == (5 + 3) * 24
+    expect run_command("build -c 0=camera -c 0=magnetometer -o sent.bin") == CommandResult {}
+    expect contents("sent.bin").size == 4 + 1115
+    expect contents("sent.bin")[12..].starts_with(camera() + magnetometer())
   })
 }
 
 test "the options reach the frames' headers, and extract reads them back" with scenarios {
   with_tool(() => {
     agreed = "--frame-size 20 --spacecraft 255"
-    expect run_command("build -c 62=camera --first-counter 16777215 -o pass {agreed}")
+    expect run_command("build -c 62=camera --first-counter 16777215 -o sent.bin {agreed}")
       == CommandResult {}
 
-    expect contents("pass")[4..9] == [0x7f, 0xfe, 0xff, 0xff, 0xff]
-    expect contents("pass")[28..33] == [0x7f, 0xfe, 0, 0, 0]
-    expect run_command("extract pass -o out {agreed}").exit_code == 0
+    expect contents("sent.bin")[4..9] == [0x7f, 0xfe, 0xff, 0xff, 0xff]
+    expect contents("sent.bin")[28..33] == [0x7f, 0xfe, 0, 0, 0]
+    expect run_command("extract sent.bin -o out {agreed}").exit_code == 0
     expect contents("out/instrument-0042.pkt") == camera()
   })
-}
-
-fn build_randomized() {
-  write_file("camera.pkt", pictures())
-  expect run_command("build --randomize --frame-size 20 -c 0=camera.pkt -o sent.bin")
-    == CommandResult {}
 }
 
 test "build randomizes all but the markers, if it's asked to" with scenarios {
@@ -67,52 +59,41 @@ test "build randomizes all but the markers, if it's asked to" with scenarios {
 test "build refuses bad input, and writes nothing" with scenarios {
   with_tool(() => {
     write_file("cut", camera()[..20])
-    expect run_command("build -c 0=cut -o pass")
-      == refusal("cut: the packet at byte 7 is cut short")
+    expect run_command("build -c 0=cut -o sent.bin")
+      == bad_input("cut: the packet at byte 7 is cut short")
     write_file("text", "not a packet")
-    expect run_command("build -c 0=text -o pass")
-      == refusal("text: there's no space packet at byte 0")
-    expect run_command("build -c 0=x -o pass") == refusal(`"x": no such file or folder`)
-    expect run_command("build -c 63=camera -o pass").exit_code == 2
-    expect run_command("build -c 0=camera -o pass --frame-size 10").exit_code == 2
-    expect run_command("build -o pass").exit_code == 2
-    expect read_file_bytes("pass") is none
+    expect run_command("build -c 0=text -o sent.bin")
+      == bad_input("text: there's no space packet at byte 0")
+    expect run_command("build -c 0=x -o sent.bin") == bad_input(`"x": no such file or folder`)
+    expect run_command("build -c 63=camera -o sent.bin").exit_code == 2
+    expect run_command("build -c 0=camera -o sent.bin --frame-size 10").exit_code == 2
+    expect run_command("build -o sent.bin").exit_code == 2
+    expect read_file_bytes("sent.bin") is none
   })
 }
 
 test "build doesn't overwrite an input" with scenarios {
   with_tool(() => {
     expect run_command("build -c 0=camera -o ./camera")
-      == refusal("camera is both an input and the output")
+      == bad_input("camera is both an input and the output")
 
     expect run_command("build -c 0=magnetometer -c 1=camera -o camera")
-      == refusal("camera is both an input and the output")
+      == bad_input("camera is both an input and the output")
 
     expect contents("camera") == camera()
   })
 }
 
 test "whatever fails, a recording is whole or absent" with scenarios {
-  with_tool(() => check_all_or_nothing("build -c 0=camera -o pass"))
-}
-
-// The camera's frames 0 to 4 are at places 0, 2, 4, 6 and 7 in this recording.
-fn sent() -> List<u8> {
-  expect run_command("build -c 0=camera -c 5=magnetometer -o sent --frame-size 20").exit_code == 0
-  contents("sent")
-}
-
-fn damaged(take recording: List<u8>, place: Size) -> List<u8> {
-  recording[place * 24 + 15] ^= 1
-  recording
+  with_tool(() => check_all_or_nothing("build -c 0=camera -o sent.bin"))
 }
 
 test "extract gives back what build was given" with scenarios {
   with_tool(() => {
-    write_file("pass", sent())
-    expect run_command("extract pass -o out --frame-size 20") == CommandResult {
+    write_file("heard.bin", sent())
+    expect run_command("extract heard.bin -o out --frame-size 20") == CommandResult {
       stdout: """
-        pass: 8 good frames, 0 bytes skipped
+        heard.bin: 8 good frames, 0 bytes skipped
         channel 0: 5 frames, 0 to request, 0 bytes in broken packets
         channel 5: 3 frames, 0 to request, 0 bytes in broken packets
         instrument 7: 2 packets
@@ -130,8 +111,8 @@ test "extract gives back what build was given" with scenarios {
 
 test "extract reads a recording that build didn't make" with scenarios {
   with_tool(() => {
-    write_file("pass", foreign_frames().join([]))
-    expect run_command("extract pass -o out --frame-size 20").exit_code == 0
+    write_file("heard.bin", foreign_frames().join([]))
+    expect run_command("extract heard.bin -o out --frame-size 20").exit_code == 0
     expect contents("out/instrument-0042.pkt") == packet(42, "a")
     expect contents("out/instrument-0007.pkt") == packet(7, "north-northwest")
     expect read_file("out/requests.csv") == "channel,first,last,reason\n"
@@ -140,11 +121,11 @@ test "extract reads a recording that build didn't make" with scenarios {
 
 test "a loss costs only its own channel's packets, and is requested again" with scenarios {
   with_tool(() => {
-    write_file("pass", damaged(sent(), 2))
-    expect run_command("extract pass -o out --frame-size 20") == CommandResult {
+    write_file("heard.bin", damaged(sent(), 2))
+    expect run_command("extract heard.bin -o out --frame-size 20") == CommandResult {
       exit_code: 1,
       stdout: """
-        pass: 7 good frames, 24 bytes skipped
+        heard.bin: 7 good frames, 24 bytes skipped
         channel 0: 4 frames, 1 to request, 16 bytes in broken packets
         channel 5: 3 frames, 0 to request, 0 bytes in broken packets
         instrument 7: 2 packets
@@ -161,10 +142,10 @@ test "a loss costs only its own channel's packets, and is requested again" with 
 
 test "two stations' passes fill each other's holes" with scenarios {
   with_tool(() => {
-    write_file("east", damaged(sent(), 2)[..130])
-    write_file("west", damaged(sent(), 4)[30..])
-    expect run_command("extract {each("east west", "west east")} -o out --frame-size 20").exit_code
-      == 0
+    write_file("east.bin", damaged(sent(), 2)[..130])
+    write_file("west.bin", damaged(sent(), 4)[30..])
+    both = each("east.bin west.bin", "west.bin east.bin")
+    expect run_command("extract {both} -o out --frame-size 20").exit_code == 0
     expect contents("out/instrument-0042.pkt") == camera()
     expect contents("out/instrument-0007.pkt") == magnetometer()
   })
@@ -173,18 +154,18 @@ test "two stations' passes fill each other's holes" with scenarios {
 test "a disputed frame is requested, until the recording with the wrong copy is left out"
     with scenarios {
   with_tool(() => {
-    write_file("east", sent())
-    write_file("west", sent())
+    write_file("east.bin", sent())
+    write_file("west.bin", sent())
     var altered = camera()
     altered[15] = 'x'
     write_file("camera", altered)
-    write_file("wrong", sent())
+    write_file("wrong.bin", sent())
 
-    expect run_command("extract east west wrong -o out --frame-size 20").exit_code == 1
+    expect run_command("extract east.bin west.bin wrong.bin -o out --frame-size 20").exit_code == 1
     expect contents("out/instrument-0042.pkt") == camera()[..7] + camera()[33..]
     expect read_file("out/requests.csv") == "channel,first,last,reason\n0,1,1,disputed\n"
 
-    expect run_command("extract east west -o again --frame-size 20").exit_code == 0
+    expect run_command("extract east.bin west.bin -o again --frame-size 20").exit_code == 0
     expect contents("again/instrument-0042.pkt") == camera()
   })
 }
@@ -192,18 +173,18 @@ test "a disputed frame is requested, until the recording with the wrong copy is 
 test "extract says when a channel spans too many frames for their order to be known"
     with scenarios {
   with_tool(() => {
-    for (name, first) in [("early", 0), ("middle", 7_000_000), ("late", 12_000_000)] {
+    for (name, first) in [("early.bin", 0), ("middle.bin", 7_000_000), ("late.bin", 12_000_000)] {
       expect run_command("build -c 0=camera --first-counter {first} -o {name}").exit_code == 0
     }
 
     warning = "channel 0: the counters span more than 8,388,608 frames, so their order is a guess, "
       + "and the gap between 0 and 7000000 isn't requested as missing"
-    expect run_command("extract early middle late -o out") == CommandResult {
+    expect run_command("extract early.bin middle.bin late.bin -o out") == CommandResult {
       exit_code: 1,
       stdout: """
-        early: 1 good frame, 0 bytes skipped
-        middle: 1 good frame, 0 bytes skipped
-        late: 1 good frame, 0 bytes skipped
+        early.bin: 1 good frame, 0 bytes skipped
+        middle.bin: 1 good frame, 0 bytes skipped
+        late.bin: 1 good frame, 0 bytes skipped
         channel 0: 3 frames, 9,777,214 to request, 0 bytes in broken packets
         instrument 42: 12 packets
         {warning}
@@ -215,12 +196,13 @@ test "extract says when a channel spans too many frames for their order to be kn
 
 test "extract refuses recordings that it can't use, and writes nothing" with scenarios {
   with_tool(() => {
-    write_file("pass", sent())
-    nothing = refusal("no good frame was found. Check --frame-size and --spacecraft, or try --raw")
-    expect run_command("extract pass -o out") == nothing
-    expect run_command("extract pass -o out --frame-size 20 --spacecraft 2") == nothing
-    expect run_command("extract pass x -o out --frame-size 20")
-      == refusal(`"x": no such file or folder`)
+    write_file("heard.bin", sent())
+    nothing =
+      bad_input("no good frame was found. Check --frame-size and --spacecraft, or try --raw")
+    expect run_command("extract heard.bin -o out") == nothing
+    expect run_command("extract heard.bin -o out --frame-size 20 --spacecraft 2") == nothing
+    expect run_command("extract heard.bin x -o out --frame-size 20")
+      == bad_input(`"x": no such file or folder`)
 
     expect read_file("out/requests.csv") is none
   })
@@ -231,7 +213,7 @@ test "a randomized recording needs --raw, which gives back what build was given"
     build_randomized()
     write_file("west.bin", sample_recordings.start_of_pictures())
     expect run_command("extract --frame-size 20 sent.bin -o plain")
-      == refusal("no good frame was found. Check --frame-size and --spacecraft, or try --raw")
+      == bad_input("no good frame was found. Check --frame-size and --spacecraft, or try --raw")
 
     expect run_command("extract --raw --frame-size 20 sent.bin west.bin -o both") == CommandResult {
       stdout: """
@@ -279,44 +261,23 @@ test "a marker may have three wrong bits, but not four" with scenarios {
   })
 }
 
-fn write_flip() { write_file("flip.bin", sample_recordings.flip()) }
-
 test "a flip between frames costs nothing" with scenarios {
   with_tool(() => {
     write_flip()
-    expect run_command("extract --raw --frame-size 20 flip.bin -o out") == CommandResult {
-      stdout: """
-        flip.bin: 2 good frames (1 inverted, 1 randomized, 1 with a damaged marker), 9 bits skipped
-        channel 2: 2 frames, 0 to request, 0 bytes in broken packets
-        instrument 754: 2 packets
-
-        """,
-    }
+    expect run_command("extract --raw --frame-size 20 flip.bin -o out")
+      == CommandResult { stdout: flip_summary }
   })
-}
-
-fn write_east_and_west() {
-  write_file("east.bin", sample_recordings.east())
-  write_file("west.bin", sample_recordings.west())
 }
 
 test "raw copies are compared once they're restored" with scenarios {
   with_tool(() => {
     write_east_and_west()
-    expect run_command("extract --raw --frame-size 20 east.bin west.bin -o out") == CommandResult {
-      exit_code: 1,
-      stdout: """
-        east.bin: 3 good frames (3 inverted, 3 randomized, 0 with a damaged marker), 8 bits skipped
-        west.bin: 1 good frame (0 inverted, 0 randomized, 1 with a damaged marker), 8 bits skipped
-        channel 53: 2 frames, 1 to request, 0 bytes in broken packets
-        instrument 1300: 2 packets
-
-        """,
-    }
+    expect run_command("extract --raw --frame-size 20 east.bin west.bin -o out")
+      == CommandResult { exit_code: 1, stdout: east_and_west_summary }
 
     expect contents("out/requests.csv").ends_with(",disputed\n")
     expect run_command("extract --raw --spacecraft 2 --frame-size 20 east.bin -o other")
-      == refusal("no good frame was found. Check --frame-size and --spacecraft")
+      == bad_input("no good frame was found. Check --frame-size and --spacecraft")
 
     expect read_file("other/requests.csv") is none
   })
@@ -324,71 +285,31 @@ test "raw copies are compared once they're restored" with scenarios {
 
 test "extract doesn't write into a folder that has files" with scenarios {
   with_tool(() => {
-    write_file("out/pass", sent())
-    expect run_command("extract out/pass -o out --frame-size 20") == CommandResult {
-      exit_code: 3,
-      stderr: "framex: couldn't create the folder out: it already exists\n",
-    }
+    write_file("out/heard.bin", sent())
+    expect run_command("extract out/heard.bin -o out --frame-size 20")
+      == not_saved("couldn't create the folder out: it already exists")
 
-    expect contents("out/pass") == sent() and read_file("out/requests.csv") is none
+    expect contents("out/heard.bin") == sent() and read_file("out/requests.csv") is none
   })
 }
 
 test "whatever fails, the results are whole or absent" with scenarios {
   with_tool(() => {
-    write_file("pass", sent())
-    check_all_or_nothing("extract pass -o out --frame-size 20")
+    write_file("heard.bin", sent())
+    check_all_or_nothing("extract heard.bin -o out --frame-size 20")
   })
 }
 
 test "two runs that write to one folder don't mix their results" with scenarios {
   with_tool(() => {
-    write_file("whole", sent())
-    write_file("part", sent()[..24])
+    write_file("whole.bin", sent())
+    write_file("part.bin", sent()[..24])
     check_concurrent(
-      "extract whole -o out --frame-size 20",
-      "extract part -o out --frame-size 20",
+      "extract whole.bin -o out --frame-size 20",
+      "extract part.bin -o out --frame-size 20",
       busy: ["busy"],
     )
   })
-}
-
-// Every file below a folder, by its path there.
-fn files_in(folder: Str) -> Map<Text, List<u8>> {
-  main_host().edit_disk(disk => {
-    var found = Map<Text, List<u8>>()
-    for path, bytes in disk.files {
-      if path.strip_prefix("{folder}/") is some(name) { found[name] = bytes }
-    }
-
-    found
-  })
-}
-
-fn not_saved(message: Str) -> CommandResult {
-  CommandResult { exit_code: 3, stderr: "framex: {message}\n" }
-}
-
-// Runs the command with --replace, and expects just what it does in a new folder without.
-fn replace_as_new(command: Str, out: Str) -> CommandResult {
-  fresh = "fresh-{Random.below(1_000_000_000)}"
-  expected = run_command("{command} -o {fresh}")
-  replaced = run_command("{command} --replace -o {out}")
-  expect replaced == expected
-  expect files_in(out) == files_in(fresh) and files_in(out).has("requests.csv")
-  replaced
-}
-
-const flip_summary = """
-  flip.bin: 2 good frames (1 inverted, 1 randomized, 1 with a damaged marker), 9 bits skipped
-  channel 2: 2 frames, 0 to request, 0 bytes in broken packets
-  instrument 754: 2 packets
-
-  """
-
-fn expect_flip_results(folder: Str) {
-  expect files_in(folder).keys().sorted() == ["instrument-0754.pkt", "requests.csv"]
-  expect read_file("{folder}/requests.csv") == "channel,first,last,reason\n"
 }
 
 test "one folder takes each extraction in turn, and a run that fails leaves it alone"
@@ -398,16 +319,7 @@ test "one folder takes each extraction in turn, and a run that fails leaves it a
     write_flip()
     write_file("noise.bin", "There are no frames in this recording at all.")
     expect replace_as_new("extract --raw --frame-size 20 east.bin west.bin", "out")
-      == CommandResult {
-        exit_code: 1,
-        stdout: """
-          east.bin: 3 good frames (3 inverted, 3 randomized, 0 with a damaged marker), 8 bits skipped
-          west.bin: 1 good frame (0 inverted, 0 randomized, 1 with a damaged marker), 8 bits skipped
-          channel 53: 2 frames, 1 to request, 0 bytes in broken packets
-          instrument 1300: 2 packets
-
-          """,
-      }
+      == CommandResult { exit_code: 1, stdout: east_and_west_summary }
 
     first = files_in("out")
     expect run_command("extract --raw --frame-size 20 east.bin -o out") == not_saved(
@@ -426,10 +338,10 @@ test "one folder takes each extraction in turn, and a run that fails leaves it a
 
     second = files_in("out")
     expect run_command("extract --replace --frame-size 20 noise.bin -o out")
-      == refusal("no good frame was found. Check --frame-size and --spacecraft, or try --raw")
+      == bad_input("no good frame was found. Check --frame-size and --spacecraft, or try --raw")
 
     expect run_command("extract --raw --replace --frame-size 20 east.bin x -o out")
-      == refusal(`"x": no such file or folder`)
+      == bad_input(`"x": no such file or folder`)
 
     expect files_in("out") == second
     expect replace_as_new("extract --raw --frame-size 20 flip.bin", "out")
@@ -437,13 +349,6 @@ test "one folder takes each extraction in turn, and a run that fails leaves it a
 
     expect_flip_results("out")
   })
-}
-
-fn write_earlier_results(folder: Str) {
-  write_file("{folder}/requests.csv", "channel,first,last,reason\n0,2,2,missing\n")
-  write_file("{folder}/instrument-0007.pkt", packet(7, "abcd"))
-  write_file("{folder}/checksums.txt", "stale\n")
-  write_file("{folder}/plots/instrument-0007.txt", "stale\n")
 }
 
 test "--replace leaves nothing stale" with scenarios {
@@ -462,12 +367,12 @@ test "--replace leaves nothing stale" with scenarios {
 test "--replace works without --raw, on a folder that's new, empty or of earlier results"
     with scenarios {
   with_tool(() => {
-    write_file("pass", damaged(sent(), 2))
+    write_file("heard.bin", damaged(sent(), 2))
     main_host().edit_disk(disk => { disk.folders["empty"] = true })
     write_earlier_results("earlier")
     write_file("blank/requests.csv", "")
     out = each("new", "empty", "earlier", "blank")
-    expect replace_as_new("extract pass --frame-size 20", out).exit_code == 1
+    expect replace_as_new("extract heard.bin --frame-size 20", out).exit_code == 1
   })
 }
 
@@ -493,11 +398,11 @@ test "--replace refuses a folder with no file named requests.csv directly in it"
 
 test "--replace needs the folder's own name" with scenarios {
   with_tool(() => {
-    write_file("pass", sent())
+    write_file("heard.bin", sent())
     write_earlier_results("out")
     before = files_in("out")
     out = each("out/.", "out/plots/..")
-    expect run_command("extract pass --replace --frame-size 20 -o {out}")
+    expect run_command("extract heard.bin --replace --frame-size 20 -o {out}")
       == not_saved("couldn't replace the folder {out}: give its own name, and not . or ..")
 
     expect files_in("out") == before
@@ -507,24 +412,24 @@ test "--replace needs the folder's own name" with scenarios {
 test "--replace doesn't remove a recording that it was given" with scenarios {
   with_tool(() => {
     write_earlier_results("out")
-    write_file("out-east", sent())
-    write_file("out/west", sent())
-    write_file("out/plots/west", sent())
+    write_file("out-east.bin", sent())
+    write_file("out/west.bin", sent())
+    write_file("out/plots/west.bin", sent())
     before = files_in("out")
-    inside = each("out/west", "./out/plots/west", "out/requests.csv")
-    expect run_command("extract out-east {inside} --replace --frame-size 20 -o out")
-      == refusal("{inside} is in out, so --replace would remove it")
+    inside = each("out/west.bin", "./out/plots/west.bin", "out/requests.csv")
+    expect run_command("extract out-east.bin {inside} --replace --frame-size 20 -o out")
+      == bad_input("{inside} is in out, so --replace would remove it")
 
     expect files_in("out") == before
-    expect replace_as_new("extract out-east --frame-size 20", "out").exit_code == 0
+    expect replace_as_new("extract out-east.bin --frame-size 20", "out").exit_code == 0
   })
 }
 
 test "whatever fails, the folder has the earlier results or the new ones" with scenarios {
   with_tool(() => {
-    write_file("pass", sent())
+    write_file("heard.bin", sent())
     write_earlier_results("out")
-    check_all_or_nothing("extract pass --replace -o out --frame-size 20")
+    check_all_or_nothing("extract heard.bin --replace -o out --frame-size 20")
   })
 }
 
@@ -532,10 +437,10 @@ test "on a disk that can't swap folders, a kill mixes nothing, and the next run 
     with scenarios {
   with_tool(() => {
     main_host().edit_disk(disk => { disk.supports_swaps = false })
-    write_file("pass", sent())
+    write_file("heard.bin", sent())
     write_earlier_results("out")
     earlier = files_in("out")
-    command = "extract pass --frame-size 20"
+    command = "extract heard.bin --frame-size 20"
     operation = each(1..=200)
     (_, killed) = sim.pause_at_file_operation(
       operation,
@@ -554,12 +459,12 @@ test "on a disk that can't swap folders, a kill mixes nothing, and the next run 
 
 test "two runs don't mix their results, if either replaces the folder" with scenarios {
   with_tool(() => {
-    write_file("whole", sent())
-    write_file("part", sent()[..24])
+    write_file("whole.bin", sent())
+    write_file("part.bin", sent()[..24])
     if each(true, false) { write_earlier_results("out") }
     check_concurrent(
-      "extract whole --replace -o out --frame-size 20",
-      "extract part {each("--replace", "")} -o out --frame-size 20",
+      "extract whole.bin --replace -o out --frame-size 20",
+      "extract part.bin {each("--replace", "")} -o out --frame-size 20",
       busy: ["busy"],
     )
   })
@@ -567,13 +472,13 @@ test "two runs don't mix their results, if either replaces the folder" with scen
 
 test "a folder that's put to another use while the results are written is kept" with scenarios {
   with_tool(() => {
-    write_file("pass", sent())
+    write_file("heard.bin", sent())
     write_earlier_results("out")
     operation = each(1..=60)
     (replaced, was_writing) = sim.pause_at_file_operation(
       operation,
       1m,
-      () => run_command("extract pass --replace -o out --frame-size 20"),
+      () => run_command("extract heard.bin --replace -o out --frame-size 20"),
       _ => {
         // Once the last file is written, the run doesn't look again. README.md gives this limit.
         staged = files_in(".partial-tree-of-out").keys()
@@ -598,7 +503,7 @@ test "results with no packet don't replace an instrument's file" with scenarios 
     write_earlier_results("pass")
     before = files_in("pass")
     command = "extract --raw --replace --frame-size 20 idle.bin"
-    expect run_command("{command} -o pass") == no_packet_refusal("pass")
+    expect run_command("{command} -o pass") == no_packet_for("pass")
     expect files_in("pass") == before
 
     for _ in 0..2 {
@@ -610,16 +515,12 @@ test "results with no packet don't replace an instrument's file" with scenarios 
   })
 }
 
-fn no_packet_refusal(out: Str) -> CommandResult {
-  refusal("no packet was found, so the instruments' files in {out} were kept. Check --frame-size")
-}
-
 // Any choice of frames, so whole packets, parts of them and each kind of idle fill.
 test "--replace never takes a folder from having packets to having none" with scenarios {
   with_tool(() => {
     chosen = each(1..64)
     for index, frame in foreign_frames() {
-      write_file("f{index}", if chosen >> index & 1 == 1 { frame } else { [] })
+      write_file("f{index}.bin", if chosen >> index & 1 == 1 { frame } else { [] })
     }
 
     (earlier, had_packets) = each(("instrument-2046.pkt", true), ("instrument-7.txt", false))
@@ -627,10 +528,10 @@ test "--replace never takes a folder from having packets to having none" with sc
     write_file("out/{earlier}", packet(2046, "a"))
     before = files_in("out")
 
-    command = "extract f0 f1 f2 f3 f4 f5 --frame-size 20"
+    command = "extract f0.bin f1.bin f2.bin f3.bin f4.bin f5.bin --frame-size 20"
     has_packets = run_command("{command} -o new").stdout.contains("instrument")
     if had_packets and not has_packets {
-      expect run_command("{command} --replace -o out") == no_packet_refusal("out")
+      expect run_command("{command} --replace -o out") == no_packet_for("out")
       expect files_in("out") == before
     } else {
       _ = replace_as_new(command, "out")
@@ -640,12 +541,12 @@ test "--replace never takes a folder from having packets to having none" with sc
 
 test "a run with no packet doesn't replace those that another has just saved" with scenarios {
   with_tool(() => {
-    write_file("whole", sent())
-    write_file("idle", foreign_frames()[2])
+    write_file("whole.bin", sent())
+    write_file("idle.bin", foreign_frames()[2])
     write_file("out/requests.csv", "")
     check_concurrent(
-      "extract idle --replace -o out --frame-size 20",
-      "extract whole --replace -o out --frame-size 20",
+      "extract idle.bin --replace -o out --frame-size 20",
+      "extract whole.bin --replace -o out --frame-size 20",
       busy: ["busy"],
     )
   })

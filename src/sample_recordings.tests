@@ -54,6 +54,13 @@ pub fn flip() -> List<u8> {
   ])
 }
 
+pub const flip_summary = """
+  flip.bin: 2 good frames (1 inverted, 1 randomized, 1 with a damaged marker), 9 bits skipped
+  channel 2: 2 frames, 0 to request, 0 bytes in broken packets
+  instrument 754: 2 packets
+
+  """
+
 // Frames 6,294,992 to 6,294,994 of channel 53, from instrument 1300, starting at bit 4. All three
 // are inverted and randomized.
 pub fn east() -> List<u8> {
@@ -69,6 +76,14 @@ pub fn east() -> List<u8> {
 pub fn west() -> List<u8> {
   from_hex(["d6b37d07501d5803745a5a0007452d1f4000e0b985d88b013e"])
 }
+
+pub const east_and_west_summary = """
+  east.bin: 3 good frames (3 inverted, 3 randomized, 0 with a damaged marker), 8 bits skipped
+  west.bin: 1 good frame (0 inverted, 0 randomized, 1 with a damaged marker), 8 bits skipped
+  channel 53: 2 frames, 1 to request, 0 bytes in broken packets
+  instrument 1300: 2 packets
+
+  """
 
 // One randomized frame of idle data on channel 63, at bit 1, with two wrong bits in its marker.
 pub fn idle() -> List<u8> {

@@ -1,17 +1,9 @@
 import random
 import ./frames { Counter, Link }
-import ./framing
+import ./framing { built, link }
 import ./recordings
+import ./requests { csv_rows }
 import ./samples { packet }
-
-// Each frame has ten bytes of data.
-const link = Link { spacecraft: 1, frame_size: 20 }
-
-fn recording_of(file: [u8], first: Counter = 0) -> List<u8> {
-  var stream = framing.Stream()
-  stream.add_file(file)
-  framing.build(Map.of_pairs([(framing.DataChannel(3), stream)]), link, first)
-}
 
 fn frames_of(recording: [u8]) -> List<Frame> { recordings.scan(recording, link).good_frames }
 
@@ -19,13 +11,11 @@ fn Extraction.contents(self) -> List<(Int, List<u8>)> {
   @files.by_instrument.map((instrument, file) => (Int(instrument), file.bytes))
 }
 
-fn Extraction.requested(self) -> List<Text> { @requests.csv().lines()[1..].map(line => "{line}") }
-
 // Each of these fills two frames.
 fn long(letter: Str) -> List<u8> { packet(1, letter.repeat(14)) }
 
 test "each instrument gets its own packets, and no idle fill" {
-  recording = recording_of(concat([packet(1, "a"), packet(2, "b"), packet(2047, "U"), long("c")]))
+  recording = built([(3, concat([packet(1, "a"), packet(2, "b"), packet(2047, "U"), long("c")]))])
   extraction = extract(frames_of(recording), link)
   expect extraction.contents() == [(1, packet(1, "a") + long("c")), (2, packet(2, "b"))]
   expect extraction.channels == [ChannelTally { channel: 3, frame_count: 5, stranded_bytes: 0 }]
@@ -35,57 +25,59 @@ test "each instrument gets its own packets, and no idle fill" {
 // The sizes and the pointers all fit here, so only the counter shows the loss.
 test "the halves of two packets aren't joined across a loss" {
   lost = each(2, 256, 65_536)
-  recording = recording_of(concat([long("a"), long("b"), long("c"), long("d")]))
+  recording = built([(3, concat([long("a"), long("b"), long("c"), long("d")]))])
   sent = frames_of(recording)
   later = sent[5..].map(frame => Frame { ..frame, counter: frame.counter - 2 + lost })
   extraction = extract(sent[..3] + later, link)
   expect extraction.contents() == [(1, long("a") + long("d"))]
   expect extraction.channels[0].stranded_bytes == 20
-  expect extraction.requested() == ["3,3,{2 + lost},missing"]
+  expect csv_rows(extraction.requests) == ["3,3,{2 + lost},missing"]
 }
 
 test "a packet is assembled from two stations' frames, and those that both heard come once" {
   file = concat([long("a"), long("b"), long("c")])
-  recording = recording_of(file, first: each(0, 0xff_fffd))
+  recording = built([(3, file)], first: each(0, 0xff_fffd))
   sent = frames_of(recording)
   expect extract(sent[3..] + sent[..2] + sent[..3] + sent[4..], link).contents() == [(1, file)]
 }
 
 test "a disputed frame counts as lost" {
-  recording = recording_of(concat([long("a"), long("b"), long("c")]))
+  recording = built([(3, concat([long("a"), long("b"), long("c")]))])
   sent = frames_of(recording)
   extraction = extract(sent + [Frame { ..sent[3], data: "xxxxxxxxxx" }], link)
   expect extraction.contents() == [(1, long("a") + long("c"))]
-  expect extraction.requested() == ["3,3,3,disputed"]
+  expect csv_rows(extraction.requests) == ["3,3,3,disputed"]
 }
 
 test "the idle channel is ignored, whatever it holds" {
-  recording = recording_of(long("a"))
+  recording = built([(3, long("a"))])
   extraction = extract(frames_of(recording).map(frame => Frame { ..frame, channel: 63 }), link)
   expect extraction.contents().is_empty() and extraction.channels.is_empty()
 }
 
 test "a packet that's cut at either end shows which frames to request" {
-  recording = recording_of(concat([long("a"), long("b"), packet(1, "c".repeat(25))]))
+  recording = built([(3, concat([long("a"), long("b"), packet(1, "c".repeat(25))]))])
   extraction = extract(frames_of(recording)[1..5], link)
   expect extraction.contents() == [(1, long("b"))]
-  expect extraction.requested() == ["3,0,0,before_first", "3,5,7,after_last"]
+  expect csv_rows(extraction.requests) == ["3,0,0,before_first", "3,5,7,after_last"]
 }
 
 test "the rest of a cut packet is requested, even if some of its middle was lost or disputed" {
-  recording = recording_of(packet(1, "a".repeat(94)))
+  recording = built([(3, packet(1, "a".repeat(94)))])
   sent = frames_of(recording)
-  expect extract([sent[0], sent[2]], link).requested() == ["3,1,1,missing", "3,3,9,after_last"]
+  expect csv_rows(extract([sent[0], sent[2]], link).requests)
+    == ["3,1,1,missing", "3,3,9,after_last"]
 
   rival = Frame { ..sent[2], data: "xxxxxxxxxx" }
-  expect extract(sent[..3] + [rival], link).requested() == ["3,2,2,disputed", "3,3,9,after_last"]
+  expect csv_rows(extract(sent[..3] + [rival], link).requests)
+    == ["3,2,2,disputed", "3,3,9,after_last"]
 }
 
 test "a disputed frame at either end is requested just once" {
-  recording = recording_of(long("a") + long("b"))
+  recording = built([(3, long("a") + long("b"))])
   sent = frames_of(recording)
   rivals = [sent[0], sent[3]].map(frame => Frame { ..frame, data: "xxxxxxxxxx" })
-  expect extract(sent + rivals, link).requested() == ["3,0,0,disputed", "3,3,3,disputed"]
+  expect csv_rows(extract(sent + rivals, link).requests) == ["3,0,0,disputed", "3,3,3,disputed"]
 }
 
 // These lie too far apart to be one pass, but nothing stops a recording from holding them.
@@ -102,25 +94,25 @@ test "the requests at the ends don't run around the circle into frames that were
     heard.push(Frame { ..idle, counter: 511 * 32_767 + 1 + at, pointer, data: header[at..=at] })
   }
 
-  expect extract(heard, narrow).requested().filter(row => not row.ends_with("missing"))
+  expect csv_rows(extract(heard, narrow).requests).filter(row => not row.ends_with("missing"))
     == ["3,16777215,16777215,before_first", "3,16743944,16777214,after_last"]
 }
 
 test "a loss of whole packets, and a malformed packet, each make the result incomplete" {
-  recording = recording_of(concat([long("a"), long("b"), long("c")]))
+  recording = built([(3, concat([long("a"), long("b"), long("c")]))])
   var sent = frames_of(recording)
   expect not extract(sent[..2] + sent[4..], link).is_complete()
 
   sent[2] = Frame { ..sent[2], data: "xxxxxxxxxx" }
   extraction = extract(sent, link)
-  expect extraction.requested().is_empty() and not extraction.is_complete()
+  expect csv_rows(extraction.requests).is_empty() and not extraction.is_complete()
 }
 
 test "a header of the wrong version in the last frame shows nothing to request" {
-  recording = recording_of(long("a") + long("b"))
+  recording = built([(3, long("a") + long("b"))])
   sent = frames_of(recording)
   extraction = extract(sent[..2] + [Frame { ..sent[2], data: "xxxxxxxxxx" }], link)
-  expect extraction.requested().is_empty() and not extraction.is_complete()
+  expect csv_rows(extraction.requests).is_empty() and not extraction.is_complete()
 }
 
 // The rest of this file compares the whole path, from packets to frames, through two stations'
@@ -289,7 +281,7 @@ const data_channels: List<framing.DataChannel> = [0, 62]
 // Sends the frames on to the stations, and notes what becomes of them. `build` makes no frames of
 // idle data and none on channel 63, so they're mixed in here, with packets as their bait.
 fn transmit(
-  built: [Frame],
+  sent: [Frame],
   first: Counter,
   edit stations: Stations,
   edit channels: List<ModelChannel>,
@@ -298,7 +290,7 @@ fn transmit(
   idle_chance = each(0.0, 0.2)
   data_size = stations.link.data_size()
   bait = packet(Sender.camera.id, "b").repeat(data_size.ceil_div(7))
-  for frame in built {
+  for frame in sent {
     edit model = channels[Int(frame.channel != data_channels[0])]
     var turn: List<Frame> = [frame]
     if rng.chance(idle_chance) {
@@ -341,9 +333,9 @@ test "extraction agrees with a model, whatever two stations lose" (
 
   var stations = Stations { link: agreed, trouble: each(0.0, 0.4, 1.0) }
   signal = framing.build(streams, agreed, first)
-  built = recordings.scan(signal, agreed)
-  expect built.skipped_bytes == 0
-  transmit(built.good_frames, first, edit stations, edit channels, edit rng)
+  scan = recordings.scan(signal, agreed)
+  expect scan.skipped_bytes == 0
+  transmit(scan.good_frames, first, edit stations, edit channels, edit rng)
 
   var files = Map<Int, List<u8>>(), wanted = List<(Int, Int, requests.Reason)>()
   var tallies = List<ChannelTally>()

@@ -1,9 +1,9 @@
 import ./samples { packet }
 
 // Each frame has ten bytes of data.
-const link = Link { spacecraft: 1, frame_size: 20 }
+pub const link = Link { spacecraft: 1, frame_size: 20 }
 
-fn built(files: [(DataChannel, List<u8>)], first: Counter = 0) -> List<u8> {
+pub fn built(files: [(DataChannel, List<u8>)], first: Counter = 0) -> List<u8> {
   var streams = Map<DataChannel, Stream>()
   for (channel, file) in files { streams.get_or_insert(channel, Stream()).add_file(file) }
   build(streams, link, first)

@@ -1,13 +1,11 @@
 import random
 import ./extraction
 import ./frames { Frame }
-import ./framing
+import ./framing { built, link }
 import ./recordings
 import ./samples { bits_of, bytes_of, inverted, packet, randomized }
 
 // Each frame takes 192 bits.
-const link = Link { spacecraft: 1, frame_size: 20 }
-
 fn sent(counter: frames.Counter) -> List<Bool> {
   var bytes = List<u8>()
   link.write(Frame { channel: 0, counter, pointer: :no_start, data: "0123456789" }, edit bytes)
@@ -146,9 +144,7 @@ fn results_of(clean: [u8]) -> (List<u8>, Text) {
 test "a slip or a flip at any bit of a frame costs no other, and no packet crosses it" {
   // Each packet fills two frames, and the fault is in the second packet's last.
   packets = ["a", "b", "c"].map(letter => packet(1, letter.repeat(14)))
-  var stream = framing.Stream()
-  stream.add_file(packets.join([]))
-  var recording = framing.build(Map.of_pairs([(framing.DataChannel(0), stream)]), link, 0)
+  var recording = built([(0, packets.join([]))])
   if each(false, true) { randomizer.randomize(edit recording, link) }
   heard = bits_of(recording)
 

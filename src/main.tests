@@ -283,6 +283,70 @@ test "raw copies are compared once they're restored" with scenarios {
   })
 }
 
+test "a pass through the counter's wrap comes back, and later refusals change no file"
+    with scenarios {
+  with_tool(() => {
+    two_pictures =
+      concat([[0, 42, 0x40, 0, 0, 8], "picture 1", [0, 42, 0x40, 1, 0, 8], "picture 2"])
+    write_file("camera.pkt", two_pictures)
+    write_file("cut.pkt", two_pictures[..25])
+    write_file("compass.pkt", concat([[0, 7, 0x40, 0, 0, 4], "north"]))
+    write_file("dark.pkt", concat([[0, 42, 0x40, 2, 0, 3], "dark"]))
+    for arguments in [
+      "--first-counter 16777215 -c 0=camera.pkt -c 5=compass.pkt -o sent.bin",
+      "--first-counter 7000000 -c 0=dark.pkt -o middle.bin",
+    ] {
+      expect run_command("build --frame-size 20 {arguments}") == CommandResult {}
+    }
+
+    expect run_command("extract --frame-size 20 sent.bin sent.bin -o pass") == CommandResult {
+      stdout: """
+        sent.bin: 5 good frames, 0 bytes skipped
+        sent.bin: 5 good frames, 0 bytes skipped
+        channel 0: 3 frames, 0 to request, 0 bytes in broken packets
+        channel 5: 2 frames, 0 to request, 0 bytes in broken packets
+        instrument 7: 1 packet
+        instrument 42: 2 packets
+
+        """,
+    }
+
+    expect files_in("pass").size == 3
+    expect contents("pass/instrument-0042.pkt") == two_pictures
+    expect contents("pass/instrument-0007.pkt") == contents("compass.pkt")
+    expect read_file("pass/requests.csv") == "channel,first,last,reason\n"
+
+    late = "--first-counter 12000000 -c 0=dark.pkt -o pass/late.bin"
+    expect run_command("build --frame-size 20 {late}") == CommandResult {}
+    warning = "channel 0: the counters span more than 8,388,608 frames, so their order is a guess, "
+      + "and the gap between 1 and 7000000 isn't requested as missing"
+    wide = run_command("extract --frame-size 20 sent.bin middle.bin pass/late.bin -o wide")
+    expect wide == CommandResult {
+      exit_code: 1,
+      stdout: """
+        sent.bin: 5 good frames, 0 bytes skipped
+        middle.bin: 1 good frame, 0 bytes skipped
+        pass/late.bin: 1 good frame, 0 bytes skipped
+        channel 0: 5 frames, 9,777,213 to request, 0 bytes in broken packets
+        channel 5: 2 frames, 0 to request, 0 bytes in broken packets
+        instrument 7: 1 packet
+        instrument 42: 4 packets
+        {warning}
+
+        """,
+    }
+
+    before = main_host().edit_disk(disk => copy disk.files)
+    expect run_command("extract --replace --frame-size 20 pass/late.bin -o pass")
+      == bad_input("pass/late.bin is in pass, so --replace would remove it")
+    expect run_command("build --frame-size 20 -c 0=cut.pkt -o sent.bin")
+      == bad_input("cut.pkt: the packet at byte 15 is cut short")
+    expect run_command("build --frame-size 20 -c 0=camera.pkt -o ./camera.pkt")
+      == bad_input("camera.pkt is both an input and the output")
+    expect main_host().edit_disk(disk => disk.files == before)
+  })
+}
+
 test "extract doesn't write into a folder that has files" with scenarios {
   with_tool(() => {
     write_file("out/heard.bin", sent())
@@ -549,5 +613,24 @@ test "a run with no packet doesn't replace those that another has just saved" wi
       "extract whole.bin --replace -o out --frame-size 20",
       busy: ["busy"],
     )
+  })
+}
+
+test "of several reasons to refuse a save, the user always hears the same one first"
+    with scenarios {
+  with_tool(() => {
+    write_earlier_results("out")
+    hidden = ".partial-tree-of-out/.partial-tree-1/idle.bin"
+    for path in [hidden, "out/idle.bin", "idle.bin"] { write_file(path, sample_recordings.idle()) }
+
+    // Each run mends just what the one before was refused for.
+    command = "extract --raw --replace --frame-size 20"
+    expect run_command("{command} out/idle.bin {hidden} -o out/.")
+      == not_saved("couldn't replace the folder out/.: give its own name, and not . or ..")
+    expect run_command("{command} out/idle.bin {hidden} -o out")
+      == bad_input("{hidden} is in the hidden copy of out, so saving would remove it")
+    expect run_command("{command} out/idle.bin -o out")
+      == bad_input("out/idle.bin is in out, so --replace would remove it")
+    expect run_command("{command} idle.bin -o out") == no_packet_for("out")
   })
 }

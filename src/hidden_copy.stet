@@ -3,6 +3,7 @@
 import cli
 import io
 import system
+import ./folders { is_folder, is_result }
 
 // The copy is named like this, and so are the save's own files and folders in it.
 const prefix = ".partial-tree-"
@@ -24,8 +25,6 @@ fn is_hashed(name: Str) -> Bool {
 
 // Check warns that it can't trace this path, but the limits' entry for an output covers its copy.
 fn beside(out: cli.File, name: Str) -> Path { "{out.setting().parent_folder()}/{name}" }
-
-fn is_folder(path: Path) -> Bool { io.stat_no_follow(path)?.kind is some(:folder) }
 
 // Returns the output's hidden copy, if there is one. Hashed ones are only found beside an output
 // that exists, since the limits don't let the program list the parent folder otherwise.
@@ -56,12 +55,12 @@ fn real_path(path: Path) -> Text? {
   some(io.real_path(path)) catch io.Error { reason: :missing, .. } { none }
 }
 
-// Returns the path of something in the hidden copy that's neither the save's own nor expected.
-pub fn find_other(out: cli.File, is_expected: fn(Str, system.FileKind) -> Bool) -> Text? {
+// Returns the path of something in the hidden copy that's neither the save's own nor a result.
+pub fn find_other(out: cli.File) -> Text? {
   for folder in find(out) {
     for entry in io.walk(folder, _ => true) {
       name = entry.name.cut_last('/').1 else entry.name
-      if not name.starts_with(prefix) and not is_expected(name, entry.stat.kind) {
+      if not name.starts_with(prefix) and not is_result(name, entry.stat.kind) {
         return "{folder.display()}/{entry.name}"
       }
     }
@@ -78,11 +77,11 @@ pub fn new_folders(out: cli.File) -> List<Path> {
     var innermost = top
     while is_folder("{innermost}/{name}") { innermost = "{innermost}/{name}" }
 
-    var folders = List<Path>()
+    var found = List<Path>()
     for entry in io.list(innermost) {
-      if entry.stat.kind is :folder { folders.push("{innermost}/{entry.name}") }
+      if entry.stat.kind is :folder { found.push("{innermost}/{entry.name}") }
     }
 
-    folders
+    found
   })
 }

@@ -10,6 +10,7 @@ import io
 import printf
 import system
 import ./extraction { Extraction }
+import ./folders { is_instrument_file, is_result, occupant_of, requests_name }
 import ./frames { Frame, Link }
 import ./framing
 import ./hidden_copy
@@ -191,7 +192,7 @@ fn save_results(results: Extraction, files: [cli.File], has_pipe: Bool, options:
       (:earlier_results, true) => replace_results(results, files, has_pipe, options)
       (:earlier_results, false) =>
         fail Failure.not_saved("{refusal}. To replace the results in it, add --replace")
-      (:other_files, true) => fail not_replaced(out, "it has no file named requests.csv")
+      (:other_files, true) => fail not_replaced(out, "it has no file named {requests_name}")
       else => fail Failure.not_saved(refusal)
     }
   }
@@ -200,9 +201,7 @@ fn save_results(results: Extraction, files: [cli.File], has_pipe: Bool, options:
 // Unlike `occupant_of`, this follows a link at the output's name. A working folder that was removed
 // or can't be searched doesn't stop a run, and the runtime never lets a save remove it anyway.
 fn is_working_in_results(out: Path) -> Bool {
-  (io.is_within(".", out) and io.stat_no_follow(requests_in(out))?.kind is some(:file)) catch _ {
-    false
-  }
+  (io.is_within(".", out) and folders.has_requests(out)) catch _ { false }
 }
 
 fn check_hidden_copy(files: [cli.File], has_pipe: Bool, out: cli.File) {
@@ -214,36 +213,11 @@ fn check_hidden_copy(files: [cli.File], has_pipe: Bool, out: cli.File) {
     }
   }
 
-  if has_pipe and hidden_copy.find_other(out, is_result) is some(path) { fail may_feed_pipe(path) }
+  if has_pipe and hidden_copy.find_other(out) is some(path) { fail may_feed_pipe(path) }
 }
 
 fn may_feed_pipe(entry: Str) -> Failure {
   :bad_input("saving would remove {entry}, and a recording that's a pipe may come from it")
-}
-
-fn is_result(name: Str, kind: system.FileKind) -> Bool {
-  (kind is :file and name == "requests.csv") or is_instrument_file(name, kind)
-}
-
-fn is_instrument_file(name: Str, kind: system.FileKind) -> Bool {
-  kind is :file and instruments.is_file_name(name)
-}
-
-fn requests_in(folder: Path) -> Path { "{folder}/requests.csv" }
-
-// What's at the output's name. A link is never followed.
-type Occupant = earlier_results | other_files | empty_folder | not_a_folder
-
-fn occupant_of(out: Path) -> Occupant {
-  claim if succeeds and result is :earlier_results {
-    any io.stat_no_follow(path) returned some(stat) {
-      identical(path, requests_in(out)) and stat.kind is :file
-    }
-  }
-
-  if io.stat_no_follow(out)?.kind is not some(:folder) { return :not_a_folder }
-  if io.stat_no_follow(requests_in(out))?.kind is some(:file) { return :earlier_results }
-  if io.list_names(out).is_empty() { :empty_folder } else { :other_files }
 }
 
 fn not_replaced(out: Path, reason: Str) -> Failure {
@@ -300,7 +274,7 @@ fn check_foreseen_rights(out: Path) {
 // During a save, compares the folder that it has built with any that this would replace.
 fn check_new_rights(options: Extract) {
   out = options.out.path()
-  if io.stat_no_follow(out)?.kind is not some(:folder) { return }
+  if not folders.is_folder(out) { return }
 
   current = rights.of_folder(out)
   new_folders = hidden_copy.new_folders(options.out)
@@ -337,12 +311,12 @@ fn write_folder(results: Extraction, has_pipe: Bool, options: Extract, replace: 
       folder.add_file(instruments.file_name(instrument), add => add(file.bytes))
     }
 
-    folder.add_file("requests.csv", add => add(results.requests.csv()))
+    folder.add_file(requests_name, add => add(results.requests.csv()))
 
     // Writing can take seconds, and meanwhile someone may have put the folder to another use.
     if replace {
       occupant = occupant_of(out) catch e { fail e.error() }
-      if occupant is not :earlier_results { fail error.other("its requests.csv is gone") }
+      if occupant is not :earlier_results { fail error.other("its {requests_name} is gone") }
       check_contents(results, has_pipe, out)
     }
 

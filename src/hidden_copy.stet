@@ -9,45 +9,41 @@ import ./folders { is_folder, is_result }
 const prefix = ".partial-tree-"
 const max_name_bytes = 255
 
-// If the copy's name would be too long, it has a hash in place of the output's name. We can't work
-// that out, so any copy with a hash is taken to be this output's.
-type Name = plain(Text) | hashed
+// Where an output's copy would be.
+type Place =
+  | nowhere   // The output has no name of its own, as with `.`.
+  | at(Path)  // The copy is named after the output.
+  | hashed    // That name would be too long. See the end of this file.
 
-fn name_for(out: cli.File) -> Name? {
-  name = concat(["{prefix}of-", (try out.path().name()).bytes])
-  if name.size > max_name_bytes { :hashed } else { :plain(system.decode_file_name(name)) }
-}
-
-fn is_hashed(name: Str) -> Bool {
-  hash = name.strip_prefix(prefix) else return false
-  hash.has('-') and hash.split('-').all(number => number.to_u64() is not none)
+fn place_for(out: cli.File) -> Place {
+  own_name = out.path().name() else return :nowhere
+  name = concat(["{prefix}of-", own_name.bytes])
+  if name.size > max_name_bytes { :hashed } else { :at(beside(out, system.decode_file_name(name))) }
 }
 
 // Check warns that it can't trace this path, but the limits' entry for an output covers its copy.
 fn beside(out: cli.File, name: Str) -> Path { "{out.setting().parent_folder()}/{name}" }
 
-// Returns the output's hidden copy, if there is one. Hashed ones are only found beside an output
-// that exists, since the limits don't let the program list the parent folder otherwise.
+// Returns the folders that are taken to be the output's hidden copy.
 fn find(out: cli.File) -> List<Path> {
-  names: List<Text> = match name_for(out) {
-    some(:plain(name)) => [name]
-    some(:hashed) if is_folder(out.path()) =>
-      io.list_names("{out.path()}/..").filter(name => is_hashed(name))
-    else => []
+  match place_for(out) {
+    :nowhere => []
+    :at(folder) => if is_folder(folder) { [folder] } else { [] }
+    :hashed => hashed_copies_beside(out)
   }
-
-  names.map(name => beside(out, name)).filter(is_folder)
 }
 
 // Whether the input is anywhere under the output's hidden copy.
 pub fn holds(out: cli.File, input: Path) -> Bool {
-  if name_for(out) is some(:hashed) {
-    return real_path(input) is some(path) and path.split('/').any(is_hashed)
+  match place_for(out) {
+    :nowhere => false
+    :at(folder) => is_folder(folder) and is_under(input, folder)
+    :hashed => is_under_hashed_copy(input)
   }
+}
 
-  find(out).any(folder => {
-    real_path(folder) is some(top) and real_path(input) is some(path) and path.starts_with("{top}/")
-  })
+fn is_under(input: Path, folder: Path) -> Bool {
+  real_path(folder) is some(top) and real_path(input) is some(path) and path.starts_with("{top}/")
 }
 
 // A pipe may have no path, and nor has a file that was removed while it was open.
@@ -84,4 +80,25 @@ pub fn new_folders(out: cli.File) -> List<Path> {
 
     found
   })
+}
+
+// The rest of this file is about a copy that has a hash in place of the output's name. We can't
+// work the hash out, so there's one rule: any folder with such a name is taken to be this output's
+// copy.
+
+fn is_hashed(name: Str) -> Bool {
+  hash = name.strip_prefix(prefix) else return false
+  hash.has('-') and hash.split('-').all(number => number.to_u64() is not none)
+}
+
+// This finds none unless the output exists, since only then do the limits let us list its parent.
+fn hashed_copies_beside(out: cli.File) -> List<Path> {
+  if not is_folder(out.path()) { return [] }
+  names = io.list_names("{out.path()}/..").filter(name => is_hashed(name))
+  names.map(name => beside(out, name)).filter(is_folder)
+}
+
+// An input has to be kept even if the copies can't be listed, so this goes by its own path.
+fn is_under_hashed_copy(input: Path) -> Bool {
+  real_path(input) is some(path) and path.split('/').any(is_hashed)
 }

@@ -173,7 +173,7 @@ fn save_results(results: Extraction, files: [cli.File], has_pipe: Bool, options:
   match some(occupant_of(out)) catch _ { none } {
     some(:earlier_results) if options.replace =>
       return replace_results(results, files, has_pipe, options)
-    some(:empty_folder) => check_foreseen_rights(out)
+    some(:empty_folder) => check_rights(out, rights.before_saving(out))
     else => {}
   }
 
@@ -235,10 +235,9 @@ fn replace_results(results: Extraction, files: [cli.File], has_pipe: Bool, optio
   }
 
   check_contents(results, has_pipe, out)
-  check_foreseen_rights(out)
+  check_rights(out, rights.before_saving(out))
   write_folder(results, has_pipe, options, replace: true) catch error.Error(e) {
-    is_for_group = e.code == "denied" and (rights.is_denied_for_group(out) catch _ { false })
-    fail not_replaced(out, if is_for_group { rights.Change.lost_group.message } else { "{e}" })
+    fail not_replaced(out, rights.after_failure(out, e)?.message else "{e}")
   }
 }
 
@@ -264,26 +263,8 @@ fn check_contents(results: Extraction, has_pipe: Bool, out: Path) {
   }
 }
 
-// Refuses early, so that nothing is touched. `check_new_rights` decides whatever this can't.
-fn check_foreseen_rights(out: Path) {
-  if (rights.foresee(out) catch _ { none }) is some(change) {
-    fail not_replaced(out, change.message)
-  }
-}
-
-// During a save, compares the folder that it has built with any that this would replace.
-fn check_new_rights(options: Extract) {
-  out = options.out.path()
-  if not folders.is_folder(out) { return }
-
-  current = rights.of_folder(out)
-  new_folders = hidden_copy.new_folders(options.out)
-  if new_folders.is_empty() { fail not_replaced(out, "its hidden copy is gone") }
-  for folder in new_folders {
-    if current.change_to(rights.of_folder(folder)) is some(change) {
-      fail not_replaced(out, change.message)
-    }
-  }
+fn check_rights(out: Path, objection: rights.Objection?) {
+  if objection is some(reason) { fail not_replaced(out, reason.message) }
 }
 
 // A pipe stores nothing, and `is_within` can't place the one that a shell's `<(…)` names.
@@ -320,7 +301,7 @@ fn write_folder(results: Extraction, has_pipe: Bool, options: Extract, replace: 
       check_contents(results, has_pipe, out)
     }
 
-    check_new_rights(options) catch io.Error(e) { fail e.error() }
+    check_rights(out, rights.while_saving(options.out)) catch io.Error(e) { fail e.error() }
   })
 }
 

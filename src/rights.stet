@@ -1,19 +1,91 @@
 // Who may do what with a folder. A save puts a new folder in place of the output, and that one gets
 // its group and its access lists from the parent folder, and not from the one that it replaces.
+//
+// Rule 11 says that nobody may gain a right by that. A save has three checks for it:
+// - `before_saving` predicts the new folder, so that most refusals come before anything is touched.
+//   It objects only when it's sure, since the new folder also depends on the umask and the disk.
+// - `while_saving` looks at the folder that was really built. This is the one that keeps the rule.
+// - `after_failure` refuses nothing more. `file_trees` has its own check on the group, but says
+//   only that access is denied, so this finds the reason to give the user.
+import cli
+import error
 import file_details
 import io
 import unix { FileInfo, Process }
+import ./folders
+import ./hidden_copy
 
+// The parts of a mode.
+const set_group_bit = 0o2000  // What's made in the folder gets the folder's group.
 const sticky_bit = 0o1000
-const set_group_bit = 0o2000
+const permission_mask = 0o777
+const group_mask = 0o070
+const group_shift = 3
+const shared_write_mask = 0o022  // writing by the group, and by everyone else
+const all_bits = 7               // read, write and search
 
-type Bits = Int where 0 <= it <= 7  // read, write and search
+pub table Objection | message: Str {
+  lost_list         | "the new one would lack its access list"
+  lost_group        | "the new one would lack its group, whose rights differ from everyone else's"
+  wider_list        | "the new one would inherit an access list that gives someone more rights"
+  wider_mode        | "the new one would have a mode that gives someone more rights"
+  no_new_folder     | "its hidden copy is gone"
+}
+
+// Rights that can't be read raise no objection yet.
+pub fn before_saving(out: Path) -> Objection? {
+  (current, parent) = (of_folder(out), of_folder("{out}/..")) catch _ { return none }
+  if current.owner != Process.user() { return none }  // A save refuses such a folder itself.
+
+  // Some disks always pass on the parent's group, so a folder that has it isn't sure to lose it.
+  may_keep_group = current.group == parent.group
+  group_bits = current.group_bits() & (bits_for(parent.default_list, :mask) else all_bits)
+  current.objection_to(Rights {
+    owner: current.owner,
+    group: if may_keep_group { current.group } else { usual_new_group(parent.mode, parent.group) },
+    mode: (current.mode & ~group_mask) | (group_bits << group_shift),
+    access_list: beyond_mode(parent.default_list),
+    default_list: parent.default_list,
+  })
+}
+
+pub fn while_saving(out: cli.File) -> Objection? {
+  if not folders.is_folder(out.path()) { return none }
+
+  current = of_folder(out.path())
+  new_folders = hidden_copy.new_folders(out)
+  if new_folders.is_empty() { return :no_new_folder }
+  for folder in new_folders {
+    if current.objection_to(of_folder(folder)) is some(objection) { return objection }
+  }
+
+  none
+}
+
+// This goes by modes alone, as `file_trees` does.
+pub fn after_failure(out: Path, failure: error.Error) -> Objection? {
+  if failure.code != "denied" { return none }
+
+  current = of_folder(out) catch _ { return none }
+  parent = try (file_details.metadata("{out}/..", follow: true) catch _ { none })
+  is_for_group = current.owner == Process.user()
+    and current.group != usual_new_group(parent.mode, parent.group)
+    and current.group_bits() != current.other_bits()
+  if is_for_group { :lost_group } else { none }
+}
+
+// The group that a new folder gets on most disks.
+fn usual_new_group(parent_mode: Int, parent_group: Int) -> Int {
+  if parent_mode & set_group_bit != 0 { parent_group } else { Process.group() }
+}
+
+type Bits = Int where 0 <= it <= all_bits
 
 // An entry of a POSIX access list. The mask limits all but the owner and everyone else.
 type Holder = owner | user(Int) | own_group | group(Int) | mask | everyone_else
 data Entry { holder: Holder, bits: Bits }
 
-pub type Rights {
+type Rights {
   owner: Int,
   group: Int,
   mode: Int,                  // If there's an access list, the group's bits are its mask.
@@ -21,7 +93,7 @@ pub type Rights {
   default_list: List<Entry>,  // what's inherited by all that's made in the folder
 }
 
-pub fn of_folder(path: Path) -> Rights {
+fn of_folder(path: Path) -> Rights {
   folder = io.Folder.open_to_read(path)
   metadata = file_details.metadata_of(folder)
   Rights {
@@ -70,18 +142,11 @@ fn beyond_mode(list: [Entry]) -> List<Entry> {
   list.filter(entry => entry.holder is :user(_) | :own_group | :group(_))
 }
 
-fn Rights.group_bits(self) -> Int { (@mode >> 3) & 7 }
-fn Rights.other_bits(self) -> Int { @mode & 7 }
-
-pub table Change | message: Str {
-  lost_list      | "the new one would lack its access list"
-  lost_group     | "the new one would lack its group, whose rights differ from everyone else's"
-  wider_list     | "the new one would inherit an access list that gives someone more rights"
-  wider_mode     | "the new one would have a mode that gives someone more rights"
-}
+fn Rights.group_bits(self) -> Int { (@mode & group_mask) >> group_shift }
+fn Rights.other_bits(self) -> Int { @mode & all_bits }
 
 // Returns why a folder with these rights can't give way to one with `next`, if it can't.
-pub fn Rights.change_to(self, next: Rights) -> Change? {
+fn Rights.objection_to(self, next: Rights) -> Objection? {
   keeps_access_list = @access_list.is_empty()
     or (next.access_list == @access_list and next.group_bits() == @group_bits())
   keeps_default_list = @default_list.is_empty() or next.default_list == @default_list
@@ -94,13 +159,13 @@ pub fn Rights.change_to(self, next: Rights) -> Change? {
   }
 
   // Without the sticky bit, whoever may write in a folder may also remove other people's files.
-  frees_files = @mode & ~next.mode & sticky_bit != 0 and next.mode & 0o022 != 0
-  if frees_files or next.mode & ~@mode & 0o777 != 0 { :wider_mode } else { none }
+  frees_files = @mode & ~next.mode & sticky_bit != 0 and next.mode & shared_write_mask != 0
+  if frees_files or next.mode & ~@mode & permission_mask != 0 { :wider_mode } else { none }
 }
 
 // Whether being in the folder's group makes a difference to anyone.
 fn Rights.group_matters(self) -> Bool {
-  own_bits = (bits_for(@access_list, :own_group) else 7) & @group_bits()
+  own_bits = (bits_for(@access_list, :own_group) else all_bits) & @group_bits()
   own_bits != @other_bits()
     or @access_list.any(entry => entry.holder is :group(_) and own_bits & ~entry.bits != 0)
 }
@@ -108,38 +173,9 @@ fn Rights.group_matters(self) -> Bool {
 // What the mode alone gives to everyone whom the holder may stand for.
 fn Rights.least_bits(self, holder: Holder) -> Int {
   match holder {
-    :user(id) if id == @owner => 7  // Such an entry has no effect.
+    :user(id) if id == @owner => all_bits  // Such an entry has no effect.
     :own_group => @group_bits()
     :group(id) if id == @group => @group_bits()
     else => @group_bits() & @other_bits()
   }
-}
-
-// Returns a change that saving in place of the folder is sure to make. There may be one even if
-// this finds none, since the new folder also depends on the umask and the disk.
-pub fn foresee(folder: Path) -> Change? {
-  (current, parent) = (of_folder(folder), of_folder("{folder}/.."))
-  if current.owner != Process.user() { return none }  // A save refuses such a folder itself.
-
-  // Some disks pass on a folder's group even without the bit that asks for that.
-  inherits_group = parent.mode & set_group_bit != 0 or parent.group == current.group
-  mask = bits_for(parent.default_list, :mask) else 7
-  current.change_to(Rights {
-    owner: current.owner,
-    group: if inherits_group { parent.group } else { Process.group() },
-    mode: current.mode & (0o7707 | (mask << 3)),
-    access_list: beyond_mode(parent.default_list),
-    default_list: parent.default_list,
-  })
-}
-
-// Whether the folder's group explains why `file_trees` denied replacing it. That only goes by
-// modes.
-pub fn is_denied_for_group(folder: Path) -> Bool {
-  current = of_folder(folder)
-  parent = file_details.metadata("{folder}/..", follow: true) else return false
-  new_group = if parent.mode & set_group_bit != 0 { parent.group } else { Process.group() }
-  current.owner == Process.user()
-    and current.group != new_group
-    and current.group_bits() != current.other_bits()
 }

@@ -3,7 +3,7 @@
 import ./frames { Channel, Counter, Frame, Link }
 import ./instruments
 import ./packets
-import ./passes
+import ./passes { Merged }
 import ./requests { CutEnds, Requests }
 import ./runs
 import ./transmissions { Transmission }
@@ -61,8 +61,9 @@ pub spec fn finds_just_survivors(copies: [Frame]) -> Bool {
 
 pub fn extract(good_frames: [Frame], link: Link) -> Extraction {
   // No results come from a channel whose frames have no beginning, and nothing else is refused.
-  claim succeeds
-    == every channel in 0..63 { not passes.form_a_circle(on_channel(good_frames, channel)) }
+  claim succeeds == every channel in 0..63 {
+    not passes.have_no_beginning(on_channel(good_frames, channel))
+  }
 
   // Each packet that's found on channels 0 to 62 is filed once, and nothing else is.
   claim if succeeds {
@@ -100,7 +101,10 @@ pub fn extract(good_frames: [Frame], link: Link) -> Extraction {
   var extraction = Extraction { files: instruments.Files(), requests: Requests(), channels: [] }
   by_channel = good_frames.group_by(frame => frame.channel)
   for channel in 0..frames.idle_channel {
-    invariant every done in 0..channel { not passes.form_a_circle(on_channel(good_frames, done)) }
+    invariant every done in 0..channel {
+      not passes.have_no_beginning(on_channel(good_frames, done))
+    }
+
     invariant extraction.files.given
       == range_list(0, channel).flat_map(done => found_in(on_channel(good_frames, done)))
     invariant every done in 0..channel { finds_just_survivors(on_channel(good_frames, done)) }
@@ -132,7 +136,7 @@ fn Extraction.add_channel(edit self, channel: Channel, copies: [Frame], link: Li
   proved require every counter: Counter { @requests.reasons(channel, counter) == [] }
   proved require copies.size > 0
 
-  claim fails == passes.form_a_circle(copies)
+  claim succeeds == not passes.have_no_beginning(copies)
   claim if succeeds { @files.given == old @files.given + found_in(copies) }
   claim if succeeds { finds_just_survivors(copies) }
   claim if succeeds { @requests.are_right(channel, copies) }
@@ -144,46 +148,76 @@ fn Extraction.add_channel(edit self, channel: Channel, copies: [Frame], link: Li
     }
   }
 
-  claim fails or every other: Int {
-    @has_guess(other)
-      == ((old self).has_guess(other) or (other == channel and not passes.fit_in_some_span(copies)))
+  claim if succeeds {
+    every other: Int {
+      @has_guess(other)
+        == ((old self).has_guess(other)
+          or (other == channel and not passes.fit_in_some_span(copies)))
+    }
   }
 
-  passes.Merged { heard, order, trusted, is_guess } = passes.merge(copies)
-  proof passes.count_shows_a_circle(trusted, copies)
-  if trusted.size == frames.counter_count { fail NoBeginning { channel } }
-
-  (first, last) = (order[0], order[order.size - 1])
-  if is_guess { @guesses.push(Guess { channel, first, last }) }
-
-  found = runs.split(trusted)
+  merged = merge_or_refuse(channel, copies)
+  found = runs.split(merged.trusted)
   stranded_bytes = deliver_all(found, edit @files)
+  @channels.push(ChannelTally { channel, frame_count: merged.trusted.size, stranded_bytes })
+  if guess_for(channel, merged) is some(guess) { @guesses.push(guess) }
+  cut = cut_ends(found, merged, link)
+  @requests.add_channel(channel, merged.order, merged.heard, cut)
+
   prove every sent: Transmission {
     if sent.explains(copies) { runs.packets_in(found) == sent.survivors(copies) }
   } by {
-    runs.finds_the_survivors(found, trusted, copies, sent)
+    runs.finds_the_survivors(found, merged.trusted, copies, sent)
   }
 
-  @channels.push(ChannelTally { channel, frame_count: trusted.size, stranded_bytes })
-
-  // Beyond the frames that were heard, only a packet that's cut shows that there were others. If
-  // the first frame is disputed, nothing shows whether one was under way.
-  var cut = CutEnds { frames_after: frames_owed(found, trusted, last, link) }
-  if found.first() is some(run) and run.first_counter == first {
-    cut.frames_before = if run.begins_inside_packet() { 1 } else { 0 }
-  }
-
-  @requests.add_channel(channel, order, heard, cut)
   prove every counter: Counter {
-    requests.is_right(requests.wanted(counter, order, heard, cut), counter, copies)
+    requests.is_right(requests.wanted(counter, merged.order, merged.heard, cut), counter, copies)
   } by {
-    requests.wanted_is_right(counter, order, heard, cut, copies)
+    requests.wanted_is_right(counter, merged.order, merged.heard, cut, copies)
   }
+}
+
+fn merge_or_refuse(channel: Channel, copies: [Frame]) -> Merged {
+  proved require copies.size > 0
+
+  claim succeeds == not passes.have_no_beginning(copies)
+  claim if succeeds {
+    identical(result, passes.merge(copies)) and result.order.size > 0
+  }
+
+  merged = passes.merge(copies)
+  proof passes.count_shows_no_beginning(merged.trusted, copies)
+  if merged.trusted.size == frames.counter_count { fail NoBeginning { channel } }
+  merged
+}
+
+fn guess_for(channel: Channel, merged: Merged) -> Guess? {
+  require merged.order.size > 0
+
+  if not merged.is_guess { return none }
+  Guess { channel, first: merged.order[0], last: merged.order[merged.order.size - 1] }
+}
+
+// Beyond the frames that were heard, only a packet that's cut shows that there were others.
+fn cut_ends(found: [runs.Run], merged: Merged, link: Link) -> CutEnds {
+  require merged.order.size > 0
+
+  CutEnds {
+    frames_before: frames_before(found, merged.order[0]),
+    frames_after: frames_after(found, merged.trusted, merged.order[merged.order.size - 1], link),
+  }
+}
+
+// Returns how many frames are known to precede `first`, because it begins inside a packet. If that
+// frame is disputed, nothing shows whether one was under way.
+fn frames_before(found: [runs.Run], first: Counter) -> Size {
+  run = found.first() else return 0
+  if run.first_counter == first and run.begins_inside_packet() { 1 } else { 0 }
 }
 
 // Returns how many frames are known to follow `last`, because the last packet that was seen to
 // begin can't have ended by then. Frames may have been lost or disputed since its header.
-fn frames_owed(found: [runs.Run], trusted: [Frame], last: Counter, link: Link) -> Size {
+fn frames_after(found: [runs.Run], trusted: [Frame], last: Counter, link: Link) -> Size {
   run = found.last_where(each => not each.footholds.is_empty()) else return 0
 
   // Each frame since that run may have carried some of the packet, unless it was heard to be idle.

@@ -23,8 +23,8 @@ pub spec fn is_good(copies: [Frame], counter: Counter) -> Bool {
   is_heard(copies, counter) and not is_disputed(copies, counter)
 }
 
-// Whether the good frames go all the way around the counter, so that the last leads into the first.
-pub spec fn form_a_circle(copies: [Frame]) -> Bool {
+// Whether there's a good frame for every counter, so that nothing shows which was sent first.
+pub spec fn have_no_beginning(copies: [Frame]) -> Bool {
   every counter: Counter { is_good(copies, counter) }
 }
 

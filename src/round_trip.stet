@@ -115,7 +115,7 @@ pub proof fn built_frames_are_explained(
 }
 
 // Nor does `extract` refuse the frames from `build`, which the claims above take for granted.
-pub proof fn built_frames_form_no_circle(
+pub proof fn built_frames_have_a_beginning(
   sent: [Frame],
   streams: Streams,
   link: Link,
@@ -124,7 +124,7 @@ pub proof fn built_frames_form_no_circle(
 ) {
   require are_sent_for(sent, streams, link, first)
 
-  claim not passes.form_a_circle(on_channel(sent, channel))
+  claim not passes.have_no_beginning(on_channel(sent, channel))
 
   prove not passes.is_good(on_channel(sent, channel), frames.counter_after(first, 16_777_215))
 }

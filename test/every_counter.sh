@@ -20,10 +20,10 @@ for _ in $(seq 23); do cat idle idle > twice; mv twice idle; done
   frames idle 6
   frames idle 8388612
   frames b 4 | head -c 24
-} > circle
+} > every-counter
 
 code=0
-"$PROGRAM" extract --frame-size 20 circle -o pass > out 2> err || code=$?
+"$PROGRAM" extract --frame-size 20 every-counter -o pass > out 2> err || code=$?
 test "$code" = 2
 echo 'framex: channel 0 has a good frame for every counter, so nothing shows where it began' |
   diff - err
@@ -33,7 +33,7 @@ test ! -e pass
 # With frame 4 disputed, the run is saved.
 frames a 4 > rival
 code=0
-"$PROGRAM" extract --frame-size 20 circle rival -o pass > out || code=$?
+"$PROGRAM" extract --frame-size 20 every-counter rival -o pass > out || code=$?
 test "$code" = 1
 test "$(ls pass)" = requests.csv
 printf 'channel,first,last,reason\n0,4,4,disputed\n' | diff - pass/requests.csv

@@ -57,13 +57,13 @@ proof fn ends_show_the_span(order: [Counter], heard: Map<Counter, Heard>, copies
 }
 
 // There's one trusted frame for each good counter, so it's enough to count them.
-pub proof fn count_shows_a_circle(trusted: [Frame], copies: [Frame]) {
+pub proof fn count_shows_no_beginning(trusted: [Frame], copies: [Frame]) {
   require are_the_good_ones(trusted, copies), are_different(trusted.map(frame => frame.counter))
 
-  claim (trusted.size == 16_777_216) == form_a_circle(copies)
+  claim (trusted.size == 16_777_216) == have_no_beginning(copies)
 
   pigeonhole_in_range(trusted, frame => frame.counter, 0, 16_777_216)
-  if form_a_circle(copies) {
+  if have_no_beginning(copies) {
     counters = trusted.map(frame => Int(frame.counter))
     pigeonhole(range_list(0, 16_777_216), counter => counter, counters)
   }

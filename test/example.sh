@@ -1,17 +1,14 @@
 #!/bin/sh
 # Runs README.md's examples with the built program, $PROGRAM. It runs in an empty folder.
-set -eu
-framex() { "$PROGRAM" "$@"; }
+. "$(dirname "$0")/harness.sh"
 
 for n in 1 2 3 4 5; do printf '\000\052\300\000\000\010picture %s' $n; done > camera.pkt
 framex build --frame-size 20 -c 0=camera.pkt -o sent.bin
 { head -c 60 sent.bin; tail -c +70 sent.bin | head -c 70; } > east.bin
 tail -c +40 sent.bin > west.bin
 
-code=0
-framex extract --frame-size 20 east.bin -o pass > summary || code=$?
-test "$code" = 1
-diff - summary <<END
+expect_exit 1 framex extract --frame-size 20 east.bin -o pass
+diff - out <<END
 east.bin: 4 good frames, 34 bytes skipped
 channel 0: 4 frames, 2 to request, 10 bytes in broken packets
 instrument 42: 2 packets
@@ -34,10 +31,8 @@ bits = '101' + bits[:500] + bits[501:960] + bits[960:].translate({48: 49, 49: 48
 sys.stdout.buffer.write(int(bits, 2).to_bytes(len(bits) // 8, 'big'))
 END
 
-code=0
-framex extract --raw --frame-size 20 raw.bin -o heard > summary || code=$?
-test "$code" = 1
-diff - summary <<END
+expect_exit 1 framex extract --raw --frame-size 20 raw.bin -o heard
+diff - out <<END
 raw.bin: 8 good frames (4 inverted, 8 randomized, 0 with a damaged marker), 200 bits skipped
 channel 0: 8 frames, 1 to request, 5 bytes in broken packets
 instrument 42: 4 packets

@@ -1,13 +1,13 @@
 #!/usr/bin/env python3
 # Checks on a real disk what --replace says when it's run from inside the earlier results.
-from harness import *
+import os
+
+from harness import WEST, expect_refusal, expect_saved, extract, scene, write, write_earlier_results
 
 for out in ['.', '../pass']:
     with scene(out) as top:
         os.chdir(write('pass/requests.csv', b'channel,first,last,reason\n').parent)
-        before = snapshot(top)
-        expect_refusal(extract('--replace', '/dev/stdin', '-o', out, input=WEST), 3, 'outside')
-        assert snapshot(top) == before
+        expect_refusal(top, 3, 'outside', '--replace', '/dev/stdin', '-o', out, input=WEST)
 
 # However the folder is named, and whatever else is wrong, the advice comes first and then works.
 with scene('every name') as top:
@@ -24,15 +24,13 @@ with scene('every name') as top:
     ]
 
     os.chmod('.partial-tree-of-pass', 0o700)
-    before = snapshot(top)
     for cwd, up in [('pass', '.'), ('alias', '.'), ('pass/plots/old', '../..')]:
         names = ['pass', 'pass/', 'pass/.', 'pass/plots/..', 'alias', 'alias/', 'here/pass']
         for out in [up, *[f'{above}/{name}' for above in [f'{up}/..', top] for name in names]]:
             for recording in [east, *refused_anyway]:
-                run = extract('--replace', recording, '-o', out, cwd=cwd, input=WEST)
-                expect_refusal(run, 3, 'outside')
+                expect_refusal(top, 3, 'outside', '--replace', recording, '-o', out,
+                               cwd=cwd, input=WEST)
 
-    assert snapshot(top) == before
     os.mkdir('pass-2')
     expect_saved(extract('--replace', east, '-o', '../pass', cwd='pass-2'), 'pass')
 

@@ -1,4 +1,4 @@
-# What the scripts that run the built program, $PROGRAM, on a real disk have in common.
+# What the Python scripts have in common. Each runs the built program, $PROGRAM, on a real disk.
 import contextlib
 import glob
 import os
@@ -9,9 +9,9 @@ import tempfile
 from pathlib import Path
 
 PROGRAM = os.environ['PROGRAM']
-EXTRACT = [PROGRAM, 'extract', '--raw', '--frame-size', '20']
+EXTRACT = ['extract', '--raw', '--frame-size', '20']
 
-# Two frames, with two packets of instrument 754.
+# Two raw frames, with two packets of instrument 754. This is `flip` in src/sample_recordings.tests.
 WEST = bytes.fromhex('30567f606a021208e888be4000d7936c50001d59cbaf37471e'
                      '53003e240f5b022772477436321f25e584b1145f191c3d6d')
 
@@ -31,8 +31,12 @@ def scene(*label):
             os.chdir(start)
 
 
+def framex(*args, **how):
+    return subprocess.run([PROGRAM, *args], capture_output=True, timeout=60, **how)
+
+
 def extract(*args, **how):
-    return subprocess.run([*EXTRACT, *args], capture_output=True, timeout=60, **how)
+    return framex(*EXTRACT, *args, **how)
 
 
 def write(path, contents):
@@ -50,14 +54,15 @@ def write_earlier_results(folder):
 def kill_a_run(out):
     """Returns the unfinished folder that a killed run has left in the output's hidden copy."""
     packets = b''.join(struct.pack('>HHHB', number, 0xC000, 0, 0) for number in range(2047))
-    build = ['build', '--frame-size', '20', '-c', f'0={write("many.pkt", packets)}', '-o', 'many']
-    subprocess.run([PROGRAM, *build], check=True)
+    source = write('many.pkt', packets)
+    framex('build', '--frame-size', '20', '-c', f'0={source}', '-o', 'many').check_returncode()
 
     def unfinished():
         return glob.glob(f'{out.parent}/.partial-tree-*/.partial-tree-*/instrument-0000.pkt')
 
+    command = [PROGRAM, *EXTRACT, 'many', '-o', out]
     for _ in range(100):
-        with subprocess.Popen([*EXTRACT, 'many', '-o', out], stdout=subprocess.DEVNULL) as run:
+        with subprocess.Popen(command, stdout=subprocess.DEVNULL) as run:
             while run.poll() is None and not unfinished():
                 pass
             run.kill()
@@ -75,7 +80,22 @@ def snapshot(top):
     return {path: state(path) for path in top.rglob('*')}
 
 
-def expect_refusal(run, exit_code, words):
+def attempt(top, *args, way=extract, **how):
+    """Returns the run, which has to either succeed or change nothing under `top`."""
+    before = snapshot(top)
+    run = way(*args, **how)
+    assert run.returncode == 0 or snapshot(top) == before, run
+    return run
+
+
+def expect_refusal(top, exit_code, words, *args, **how):
+    """Makes an attempt, and expects it to fail with one line that has these words."""
+    run = attempt(top, *args, **how)
+    expect_error(run, exit_code, words)
+    return run
+
+
+def expect_error(run, exit_code, words):
     assert (run.returncode, run.stdout) == (exit_code, b''), run
     assert run.stderr.count(b'\n') == 1 and words.encode() in run.stderr, run
 

@@ -1,8 +1,12 @@
 #!/usr/bin/env python3
 # Checks on a real disk that a run never removes a recording that it reads.
 import itertools
+import os
+import subprocess
+from pathlib import Path
 
-from harness import *
+from harness import (WEST, expect_refusal, expect_saved, extract, kill_a_run, scene, write,
+                     write_earlier_results)
 
 
 def by_name(recording, *args):
@@ -39,18 +43,14 @@ WAYS = [*FILE_WAYS, by_pipe, by_named_pipe_that_goes]
 with scene('a pipe from the folder') as top:
     write_earlier_results('pass')
     write('pass/west.bin', WEST)
-    before = snapshot(top)
-    expect_refusal(extract('--replace', '/dev/stdin', '-o', 'pass', input=WEST), 2, 'west.bin')
-    assert snapshot(top) == before
+    expect_refusal(top, 2, 'west.bin', '--replace', '/dev/stdin', '-o', 'pass', input=WEST)
     expect_saved(extract('pass/west.bin', '-o', 'check'), 'check')
     expect_saved(extract('--replace', '/dev/stdin', '-o', 'check', input=WEST), 'check')
 
 with scene('a recording in the hidden copy') as top:
     write_earlier_results('pass')
     west = write('.partial-tree-of-pass/.partial-tree-1/west.bin', WEST)
-    before = snapshot(top)
-    expect_refusal(extract('--replace', west, '-o', 'pass'), 2, 'west.bin')
-    assert snapshot(top) == before
+    expect_refusal(top, 2, 'west.bin', '--replace', west, '-o', 'pass')
 
 # Wherever a save removes files, however a recording there is passed, and whatever the output is.
 for name, occupant in itertools.product(['pass', 'p' * 238, 'p' * 239], ['none', 'empty', 'full']):
@@ -70,10 +70,7 @@ for name, occupant in itertools.product(['pass', 'p' * 238, 'p' * 239], ['none',
         ways = FILE_WAYS if len(name) > 238 and occupant == 'none' else WAYS
         for (place, options), way in itertools.product(cases, ways):
             recording = write(place / 'west.bin', WEST)
-            before = snapshot(top)
-            run = way(recording, 'east.bin', *options, '-o', out)
-            assert snapshot(top) == before, (place, run)
-            expect_refusal(run, 2, 'remove')
+            expect_refusal(top, 2, 'remove', recording, 'east.bin', *options, '-o', out, way=way)
             recording.unlink()
             if place.name == 'raw':
                 place.rmdir()
@@ -94,9 +91,7 @@ for name, make in [
     with scene(name, make) as top:
         write_earlier_results('pass')
         make(Path('pass', name))
-        before = snapshot(top)
-        expect_refusal(extract('--replace', '/dev/stdin', '-o', 'pass', input=WEST), 2, name)
-        assert snapshot(top) == before
+        expect_refusal(top, 2, name, '--replace', '/dev/stdin', '-o', 'pass', input=WEST)
 
 with scene("another output's hidden copy"):
     west = write(kill_a_run(Path('pass-2')) / 'west.bin', WEST)

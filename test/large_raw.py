@@ -7,7 +7,8 @@ import struct
 import subprocess
 import time
 
-PROGRAM = os.environ['PROGRAM']
+from harness import PROGRAM
+
 STRETCHES, FRAMES_EACH, NOISE_BYTES = 1000, 805, 100_000
 STRUCK = 400  # the frame of each stretch that has a fault
 FRAME_BITS = 8 * 1119

@@ -1,16 +1,23 @@
 #!/usr/bin/env python3
 # Checks on a real disk that saving never gives anyone a right to the folder that they lacked.
 import itertools
+import os
 import random
 import struct
 import sys
+from pathlib import Path
 
-from harness import *
+from harness import (WEST, attempt, expect_error, expect_saved, kill_a_run, scene, write,
+                     write_earlier_results)
 
 ACCESS, DEFAULT = 'system.posix_acl_access', 'system.posix_acl_default'
 OWNER, USER, OWN_GROUP, GROUP, MASK, OTHERS = 1, 2, 4, 8, 16, 32
 COLLEAGUE, MY_GROUP = os.geteuid() + 1000, os.getegid()
 STAFF = min(set(os.getgroups()) - {MY_GROUP}, default=MY_GROUP + 50)
+GROUPS = [MY_GROUP, STAFF, max(MY_GROUP, STAFF) + 1]
+
+# Each kind of save that replaces a folder: whether that has earlier results, and the options.
+KINDS = [(False, []), (False, ['--replace']), (True, ['--replace'])]
 
 
 def set_list(path, kind, group, mask, others, named):
@@ -35,52 +42,7 @@ def make_folder(path, is_full=False, mode=None, group=-1):
 
 def save(top, options, umask=0o022):
     write('west.bin', WEST)
-    before = snapshot(top)
-    run = extract('west.bin', *options, '-o', 'pass', umask=umask)
-    assert run.returncode == 0 or snapshot(top) == before, run
-    return run
-
-
-try:
-    with scene('this machine'):
-        make_folder('pass', group=STAFF)
-        let_colleague_read('pass', ACCESS)
-except (OSError, AttributeError):
-    Path(os.environ['SKIP_FILE']).write_text('this needs POSIX access lists and a second group')
-    sys.exit()
-
-KINDS = [(False, []), (False, ['--replace']), (True, ['--replace'])]
-for is_full, options in KINDS:
-    with scene('a list of its own', is_full, options) as top:
-        make_folder('pass', is_full, 0o700)
-        let_colleague_read('pass', ACCESS)
-        expect_refusal(save(top, options), 3, 'access list')
-
-    with scene('a group of its own', is_full, options) as top:
-        make_folder('pass', is_full, 0o750, STAFF)
-        expect_refusal(save(top, options), 3, 'group')
-
-    with scene('a group with the same rights as everyone', is_full, options) as top:
-        make_folder('pass', is_full, 0o755, STAFF)
-        expect_saved(save(top, options), 'pass')
-
-    with scene('an inherited list', is_full, options) as top:
-        let_colleague_read('.', DEFAULT)
-        make_folder('pass', is_full)
-        expect_saved(save(top, options), 'pass')
-
-    with scene('an inherited group', is_full, options) as top:
-        os.chown('.', -1, STAFF)
-        os.chmod('.', 0o2750)
-        make_folder('pass', is_full, 0o2750)
-        expect_saved(save(top, options), 'pass')
-
-    with scene("a refusal leaves a killed run's copy too", is_full, options) as top:
-        kill_a_run(Path('pass'))
-        make_folder('pass', is_full, 0o750, STAFF)
-        expect_refusal(save(top, options), 3, 'group')
-        let_colleague_read('pass', ACCESS)
-        expect_refusal(save(top, options), 3, 'access list')
+    return attempt(top, 'west.bin', *options, '-o', 'pass', umask=umask)
 
 
 def read_list(path, kind):
@@ -123,44 +85,85 @@ def group_passed_on(path):
     return os.stat(path).st_gid if os.stat(path).st_mode & 0o2000 else None
 
 
-def draw_bits():
+def draw_bits(rng):
     return rng.choice([0, 5, 5, 7, rng.randrange(8)])
 
 
-def draw_list(path, kind):
-    names = [(USER, draw_bits(), rng.choice([COLLEAGUE, os.geteuid()])),
-             (GROUP, draw_bits(), rng.choice(GROUPS))]
-    set_list(path, kind, draw_bits(), draw_bits(), draw_bits(), rng.sample(names, rng.randint(1, 2)))
+def draw_list(rng, path, kind):
+    names = [(USER, draw_bits(rng), rng.choice([COLLEAGUE, os.geteuid()])),
+             (GROUP, draw_bits(rng), rng.choice(GROUPS))]
+    group, mask, others = draw_bits(rng), draw_bits(rng), draw_bits(rng)
+    set_list(path, kind, group, mask, others, rng.sample(names, rng.randint(1, 2)))
 
 
-def draw_parent():
+def draw_parent(rng):
     os.chown('.', -1, rng.choice([MY_GROUP, STAFF]))
     os.chmod('.', rng.choice([0o755, 0o2755]))
     if rng.random() < 0.4:
-        draw_list('.', DEFAULT)
+        draw_list(rng, '.', DEFAULT)
     elif read_list('.', DEFAULT):
         os.removexattr('.', DEFAULT)
 
 
-GROUPS = [MY_GROUP, STAFF, max(MY_GROUP, STAFF) + 1]
+try:
+    with scene('this machine'):
+        make_folder('pass', group=STAFF)
+        let_colleague_read('pass', ACCESS)
+except (OSError, AttributeError):
+    Path(os.environ['SKIP_FILE']).write_text('this needs POSIX access lists and a second group')
+    sys.exit()
+
+for is_full, options in KINDS:
+    with scene('a list of its own', is_full, options) as top:
+        make_folder('pass', is_full, 0o700)
+        let_colleague_read('pass', ACCESS)
+        expect_error(save(top, options), 3, 'access list')
+
+    with scene('a group of its own', is_full, options) as top:
+        make_folder('pass', is_full, 0o750, STAFF)
+        expect_error(save(top, options), 3, 'group')
+
+    with scene('a group with the same rights as everyone', is_full, options) as top:
+        make_folder('pass', is_full, 0o755, STAFF)
+        expect_saved(save(top, options), 'pass')
+
+    with scene('an inherited list', is_full, options) as top:
+        let_colleague_read('.', DEFAULT)
+        make_folder('pass', is_full)
+        expect_saved(save(top, options), 'pass')
+
+    with scene('an inherited group', is_full, options) as top:
+        os.chown('.', -1, STAFF)
+        os.chmod('.', 0o2750)
+        make_folder('pass', is_full, 0o2750)
+        expect_saved(save(top, options), 'pass')
+
+    with scene("a refusal leaves a killed run's copy too", is_full, options) as top:
+        kill_a_run(Path('pass'))
+        make_folder('pass', is_full, 0o750, STAFF)
+        expect_error(save(top, options), 3, 'group')
+        let_colleague_read('pass', ACCESS)
+        expect_error(save(top, options), 3, 'access list')
+
+# Whatever the folder and its parent are like, nobody gains a right.
 saved_count = 0
 for seed in range(1500):
     rng = random.Random(seed)
     with scene('seed', seed) as top:
         is_full, options = rng.choice(KINDS)
-        draw_parent()
-        mode = rng.choice([0o700] * 5 + [0o1700, 0o500]) | draw_bits() << 3 | draw_bits()
+        draw_parent(rng)
+        mode = rng.choice([0o700] * 5 + [0o1700, 0o500]) | draw_bits(rng) << 3 | draw_bits(rng)
         make_folder('pass', is_full, rng.choice([None, mode, mode]), rng.choice([-1, -1, STAFF]))
         for kind in [ACCESS, DEFAULT]:
             if rng.random() < 0.1:
-                draw_list('pass', kind)
+                draw_list(rng, 'pass', kind)
 
         # A save builds inside a hidden copy that it can't clear, and so inherits from that.
         if rng.random() < 0.2:
             os.mkdir('.partial-tree-of-pass', 0o700)
             write('.partial-tree-of-pass/.partial-tree-1/plan.txt', b'Keep this.')
         if rng.random() < 0.4:
-            draw_parent()
+            draw_parent(rng)
 
         had, named = rights('pass'), names_in_lists('pass')
         run = save(top, options, rng.choice([0, 0o002, 0o022, 0o027, 0o077]))
@@ -170,9 +173,9 @@ for seed in range(1500):
             expect_saved(run, 'pass')
             saved_count += 1
         elif b'blocking a save' in run.stderr:
-            expect_refusal(run, 3, 'remove it and try again')
+            expect_error(run, 3, 'remove it and try again')
             assert group_passed_on('.partial-tree-of-pass') != group_passed_on('.')
         else:
-            expect_refusal(run, 3, 'the new one would')
+            expect_error(run, 3, 'the new one would')
 
 assert saved_count > 500, saved_count  # So refusing everything doesn't pass.

@@ -204,7 +204,7 @@ its checksum, and no such copy differs.
 - That a link to an input counts as that input, that saving without `--replace` leaves a folder with
   files alone, and that an output that's a file or a link is refused.
 - That a run from inside the folder is refused, as is a pipe while the hidden copy holds other files.
-  test/kept_recordings.py passes a recording in five ways from each place that a save clears.
+  test/kept_inputs.py passes a recording in five ways from each place that a save clears.
 - That saving gives nobody a new right. test/rights.py compares everyone's rights before and after, on
   1,500 drawn folders. It's skipped on a machine with no access lists or no second group.
 - That `--replace` accepts earlier results, and leaves just what a new folder would have.

@@ -10,6 +10,10 @@ from pathlib import Path
 
 PROGRAM = os.environ['PROGRAM']
 EXTRACT = ['extract', '--raw', '--frame-size', '20']
+NO_REQUESTS = b'channel,first,last,reason\n'
+
+# One packet of instrument 42.
+CAMERA = b'\0\x2a\xc0\0\0\0a'
 
 # Two raw frames, with two packets of instrument 754. This is `flip` in src/sample_recordings.tests.
 WEST = bytes.fromhex('30567f606a021208e888be4000d7936c50001d59cbaf37471e'
@@ -47,8 +51,14 @@ def write(path, contents):
 
 
 def write_earlier_results(folder):
-    write(f'{folder}/requests.csv', b'channel,first,last,reason\n')
+    write(f'{folder}/requests.csv', NO_REQUESTS)
     write(f'{folder}/instrument-0007.pkt', b'\0\7@\0\0\3abcd')
+
+
+def build_camera(path):
+    """Makes a recording of CAMERA, with the default options."""
+    framex('build', '-c', f'0={write("camera.pkt", CAMERA)}', '-o', path).check_returncode()
+    return Path(path)
 
 
 def kill_a_run(out):
@@ -95,15 +105,28 @@ def expect_refusal(top, exit_code, words, *args, **how):
     return run
 
 
+def expect_exact_refusal(top, exit_code, message, *args, **how):
+    """The same, for a whole command line and its whole message."""
+    run = expect_refusal(top, exit_code, message, *args, way=framex, **how)
+    assert run.stderr.decode() == f'framex: {message}\n', run
+
+
 def expect_error(run, exit_code, words):
     assert (run.returncode, run.stdout) == (exit_code, b''), run
     assert run.stderr.count(b'\n') == 1 and words.encode() in run.stderr, run
 
 
 def expect_saved(run, out):
+    """Expects the results of WEST."""
     assert (run.returncode, run.stderr) == (0, b''), run
     assert run.stdout.endswith(
         b': 2 good frames (1 inverted, 1 randomized, 1 with a damaged marker), 9 bits skipped\n'
         b'channel 2: 2 frames, 0 to request, 0 bytes in broken packets\n'
         b'instrument 754: 2 packets\n'), run
     assert sorted(os.listdir(out)) == ['instrument-0754.pkt', 'requests.csv']
+
+
+def expect_camera_saved(run, out):
+    assert (run.returncode, run.stderr) == (0, b''), run
+    saved = {path.name: path.read_bytes() for path in Path(out).iterdir()}
+    assert saved == {'instrument-0042.pkt': CAMERA, 'requests.csv': NO_REQUESTS}, saved

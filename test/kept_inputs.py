@@ -1,11 +1,14 @@
 #!/usr/bin/env python3
-# Checks on a real disk that a run never removes a recording that it reads.
+# Checks on a real disk that a run never overwrites or removes a file that it reads, whether that's
+# passed by its name, a link, a redirect or a pipe.
+import contextlib
 import itertools
 import os
 import subprocess
 from pathlib import Path
 
-from harness import (WEST, expect_refusal, expect_saved, extract, kill_a_run, scene, write,
+from harness import (CAMERA, WEST, build_camera, expect_camera_saved, expect_exact_refusal,
+                     expect_refusal, expect_saved, extract, framex, kill_a_run, scene, write,
                      write_earlier_results)
 
 
@@ -25,9 +28,15 @@ def by_redirect(recording, *args):
         return extract('/dev/stdin', *args, stdin=file)
 
 
-def by_pipe(recording, *args):
+@contextlib.contextmanager
+def piped(recording):
+    """Gives a descriptor, as a shell does for `<(cat recording)`."""
     with subprocess.Popen(['cat', recording], stdout=subprocess.PIPE) as cat:
-        pipe = cat.stdout.fileno()
+        yield cat.stdout.fileno()
+
+
+def by_pipe(recording, *args):
+    with piped(recording) as pipe:
         return extract(f'/dev/fd/{pipe}', *args, pass_fds=[pipe])
 
 
@@ -39,6 +48,35 @@ def by_named_pipe_that_goes(recording, *args):
 
 FILE_WAYS = [by_name, by_link, by_redirect]
 WAYS = [*FILE_WAYS, by_pipe, by_named_pipe_that_goes]
+
+for make_link in [os.symlink, os.link]:
+    with scene("build's output is its input", make_link) as top:
+        make_link(write('camera.pkt', CAMERA), 'link')
+        expect_exact_refusal(top, 2, 'camera.pkt is both an input and the output',
+                             'build', '-c', '0=camera.pkt', '-o', 'link')
+
+with scene('a recording in the folder, by other names') as top:
+    write_earlier_results('pass')
+    east = build_camera('pass/east.bin')
+    os.symlink('pass', 'alias')
+    os.symlink(east, 'soft')
+    os.link(east, 'hard')
+    for name in ['soft', 'alias/east.bin', top / east, '/dev/stdin']:
+        with open(east) as file:
+            expect_exact_refusal(top, 2, f'{name} is in pass, so --replace would remove it',
+                                 'extract', name, '--replace', '-o', 'pass', stdin=file)
+
+    # A hard link outlives the name in the folder.
+    sent = east.read_bytes()
+    expect_camera_saved(framex('extract', 'hard', '--replace', '-o', 'pass/'), 'pass')
+    assert Path('hard').read_bytes() == sent
+
+with scene('a pipe from outside the folder'):
+    write_earlier_results('pass')
+    with piped(build_camera('sent.bin')) as pipe:
+        run = framex('extract', f'/dev/fd/{pipe}', '--replace', '-o', 'pass', pass_fds=[pipe])
+    expect_camera_saved(run, 'pass')
+    assert not os.path.exists('.partial-tree-of-pass')
 
 with scene('a pipe from the folder') as top:
     write_earlier_results('pass')

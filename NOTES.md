@@ -11,15 +11,15 @@ Comments in the code cite these by number.
 4. Idle fill never appears in an instrument's file, and nor does another instrument's packet.
 5. Every frame that's missing between two good ones of its channel is requested again, and a frame
    that some station received well is not.
-6. `extract` makes up no frame, and gives back byte for byte what `build` put in frames. With `--raw`,
-   it does so whether or not they were randomized.
-7. However a run ends, it harms no input and leaves no results that are half written, or a mixture of
-   old and new. A pipe's source is an input that could be any file, so a run that reads a pipe removes
-   nothing but earlier results from the folder or its hidden copy.
-8. With `--raw`, a frame gives the same packets and requests at whatever bit it was heard, either way
-   up, randomized or not.
-9. A run that saves its results leaves just what a new folder would have, byte for byte. A run that's
-   refused leaves the folder as it was.
+6. `extract` makes up no frame, and gives back byte for byte what `build` put in frames. With
+   `--raw`, it does so whether or not they were randomized.
+7. However a run ends, it harms no input and leaves no results that are half written, or a mixture
+   of old and new. A pipe's source is an input that could be any file, so a run that reads a pipe
+   removes nothing but earlier results from the folder or its hidden copy.
+8. With `--raw`, a frame gives the same packets and requests at whatever bit it was heard, either
+   way up, randomized or not.
+9. A run that saves its results leaves just what a new folder would have, byte for byte. A run
+   that's refused leaves the folder as it was.
 10. A folder that has files is never changed without both `--replace` and a requests.csv in it.
 11. Saving never gives anyone a right to the folder that they lacked, not even its owner.
 12. A run is refused if a channel other than 63 has a good, undisputed frame for every counter.
@@ -41,7 +41,8 @@ Comments in the code cite these by number.
   channels take turns a frame at a time. An idle packet completes each channel's last frame.
 
 ### Packets
-- Idle fill is a packet of instrument 2047, a frame whose pointer is 0x7FE, or a frame on channel 63.
+- Idle fill is a packet of instrument 2047, a frame whose pointer is 0x7FE, or a frame on channel
+  63.
 - A packet that leaves its first frame is dropped if its size contradicts the later pointers. One
   that lies in a single frame is kept whatever they say. A packet whose version isn't 0 is dropped,
   along with the rest that begin in its frame. Bytes that are left over give exit code 1 but no
@@ -57,21 +58,21 @@ Comments in the code cite these by number.
   requests stop short of any frame that was heard, which only matters if the counters are scattered
   around their whole range.
 - A lone frame that's far from the rest of its channel is trusted.
-- A channel whose order is a guess is taken to begin after the widest gap in its counters, which isn't
-  requested as missing. If the guess is wrong, packets come out of order, and the channel's last frame
-  may be joined to its first.
+- A channel whose order is a guess is taken to begin after the widest gap in its counters, which
+  isn't requested as missing. If the guess is wrong, packets come out of order, and the channel's
+  last frame may be joined to its first.
 - A row of requests.csv includes both its `first` and its `last`. A range that runs through the
   counter's wrap takes two rows.
 
 ### The folder of results
 - The folder's parent has to exist.
-- A folder's requests.csv marks it as earlier results, whatever that file holds. A link or a folder of
-  that name doesn't count.
-- Without `--replace`, refusing a folder of earlier results suggests `--replace`. With it, refusing any
-  other folder that has files names requests.csv.
+- A folder's requests.csv marks it as earlier results, whatever that file holds. A link or a folder
+  of that name doesn't count.
+- Without `--replace`, refusing a folder of earlier results suggests `--replace`. With it, refusing
+  any other folder that has files names requests.csv.
 - An instrument's file is a regular file directly in the folder, whose name has any four digits.
 - The new folder may lack some of the old one's permissions, or a group that had the same rights as
   everyone else.
 - A folder's default list, which its new files inherit, counts as an access list.
-- `--replace` refuses, with exit code 3, a folder that holds a mount. Unless the user is root, it also
-  refuses one with a subfolder that they can't empty.
+- `--replace` refuses, with exit code 3, a folder that holds a mount. Unless the user is root, it
+  also refuses one with a subfolder that they can't empty.
